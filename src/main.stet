@@ -1,0 +1,48 @@
+// The command line of `pairs`.
+import cli
+import error
+import io
+import system
+import ./night
+import ./plan { Plan, SessionLength }
+import ./town
+
+// Finds water leaks, with listeners that pair off through lock files.
+type Command =
+  | plan(map: cli.File, folder: cli.File, PlanOptions)  // set up a night in an empty folder
+
+data PlanOptions {
+  night: NightLength = 1m,      // how long from now until morning
+  session: SessionLength = 1s,  // how long each session lasts
+  seed: Int = 1,                // chooses the made-up readings
+}
+
+type NightLength = Duration where it > 0s, "must be more than 0s"
+
+Command is cli.Cli
+
+PlanOptions is cli.Cli {
+  night as "--night DURATION"
+  session as "--session DURATION"
+}
+
+fn plan_night(map: Path, folder: Path, options: PlanOptions) {
+  text = io.read_text(map)
+  pipes = town.parse_map(text) catch e { fail error.other("{map.display()}: {e}") }
+  morning = Clock.now() + options.night
+  night.create(folder, Plan { pipes, morning, session_length: options.session, seed: options.seed })
+  pipe_count = pipes.size.with_noun("pipe", "pipes")
+  Console.print("Planned {pipe_count} for {town.listeners(pipes).size} listeners.")
+}
+
+fn perform(command: Command) {
+  match command {
+    :plan(map, folder, options) => plan_night(map.path(), folder.path(), options)
+  }
+}
+
+fn main() -> u8 {
+  command = cli.read<Command>("pairs") catch e { return cli.report(e) }
+  perform(command) catch e { return io.report(1, "pairs: {system.unquoted_line("{e}")}") }
+  0
+}

@@ -1,0 +1,38 @@
+// These tests run the real main on a simulated machine.
+import server/scenarios { CommandResult, check_all_or_nothing, read_file, run_command, write_file }
+
+with scenarios
+
+const header = "pipe,from,to,days_overdue,leak_at,leak_size,traffic,taps\n"
+
+// Runs a scene on a machine that has these rows in map.csv.
+fn with_map(rows: Str, scene: fn()) {
+  scenarios.run(main, autostart: false, files: [("map.csv", header + rows)], scene)
+}
+
+fn refusal(message: Str) -> CommandResult {
+  CommandResult { exit_code: 1, stderr: "pairs: {message}\n" }
+}
+
+test "a night is planned once, in a folder of its own" {
+  with_map("high,mill,inn,0,,,0,0", () => {
+    expect run_command("plan map.csv night")
+      == CommandResult { stdout: "Planned 1 pipe for 2 listeners.\n" }
+    expect run_command("plan map.csv night")
+      == refusal(`"night" isn't empty, and each night needs a folder of its own`)
+
+    write_file("used/notes", "")
+    expect run_command("plan map.csv used").exit_code == 1
+    expect read_file("used/plan.json") is none
+  })
+}
+
+test "a bad map or setting plans nothing" {
+  with_map("a,x,y,0,,,0,0\na,y,z,0,,,0,0", () => {
+    expect run_command("plan map.csv night") == refusal(`"map.csv": two pipes are named a`)
+    expect run_command("plan lost.csv night") == refusal(`"lost.csv": no such file or folder`)
+    expect run_command("plan map.csv night --session 99ms").exit_code == 2
+    expect run_command("plan map.csv night --night 0s").exit_code == 2
+    expect read_file("night/plan.json") is none
+  })
+}
