@@ -1,0 +1,108 @@
+// What the recordings show: first for one session, and then for a pipe.
+import json { Json }
+import ./sound { Finding, Leak, Samples }
+import ./town { End, Name }
+
+// A pipe's sessions are numbered from 1.
+pub data Session { pipe: Name, number: Int, starts: Moment }
+
+// A listener saves one of these only if it listened to the whole session.
+pub data Recording { session: Session, end: End, samples: Samples }
+
+pub Recording is Json { is_saved = true }
+
+// A session that was begun. It has no finding unless both ends finished it.
+pub data Attempt { number: Int, finding: Finding? }
+
+pub fn judge(pipe: Name, number: Int, from: Recording?, to: Recording?) -> Attempt {
+  claim result.number == number
+
+  // A result counts when, and only when, both ends finished this same session.
+  claim (result.finding is not none)
+    == (from is some(first)
+      and to is some(second)
+      and first.end is :from
+      and second.end is :to
+      and first.session == second.session
+      and first.session.pipe == pipe
+      and first.session.number == number)
+
+  (some(first), some(second)) = (from, to) else return Attempt { number, finding: none }
+  if not (first.is_of(pipe, number, :from) and second.is_of(pipe, number, :to))
+      or first.session.starts != second.session.starts {
+    return Attempt { number, finding: none }
+  }
+
+  Attempt { number, finding: sound.correlate(first.samples, second.samples) }
+}
+
+fn Recording.is_of(self, pipe: Name, number: Int, end: End) -> Bool {
+  @session.pipe == pipe and @session.number == number and @end == end
+}
+
+// Whether the session told nothing about the pipe, so that it has to be repeated.
+pub fn Attempt.is_wasted(self) -> Bool { @finding is none | some(:traffic) }
+
+pub data Sighting { session: Int, leak: Leak }
+
+pub type Standing =
+  | suspect(first: Sighting, second: Sighting)
+  | unconfirmed(latest: Sighting)
+  | clear
+  | unheard
+
+pub fn Standing.needs_listening(self) -> Bool { self is :unconfirmed(_) | :unheard }
+
+// How far apart two sessions may place the same leak, in percent of the pipe.
+const place_tolerance = 2
+
+spec fn confirms(one: Attempt, other: Attempt) -> Bool {
+  one.number != other.number
+    and one.finding is some(:leak(a))
+    and other.finding is some(:leak(b))
+    and -2 <= a.place - b.place <= 2
+}
+
+pub fn standing(attempts: [Attempt]) -> Standing {
+  // A pipe is suspect when, and only when, two separate sessions heard a leak at the same place.
+  claim (result is :suspect(_, _)) == any one in attempts {
+    any other in attempts { confirms(one, other) }
+  }
+
+  // A pipe is unheard when, and only when, every session was broken off or spoiled.
+  claim (result is :unheard)
+    == every attempt in attempts { attempt.finding is not some(:leak(_) | :quiet) }
+
+  // Nobody is told that a pipe is clear unless it sounded quiet, and twice if it ever sounded
+  // leaky.
+  claim if result is :clear {
+    any attempt in attempts { attempt.finding is some(:quiet) }
+  }
+
+  claim if result is :clear and (any attempt in attempts { attempt.finding is some(:leak(_)) }) {
+    attempts.count(attempt => attempt.finding is some(:quiet)) >= 2
+  }
+
+  for one in attempts {
+    first = one.sighting() else continue
+    for other in attempts {
+      if other.sighting() is some(second) and first.agrees_with(second) {
+        return :suspect(first, second)
+      }
+    }
+  }
+
+  quiet_count = attempts.count(attempt => attempt.finding is some(:quiet))
+  match attempts.filter_map(attempt => attempt.sighting()).last() {
+    some(latest) => if quiet_count >= 2 { :clear } else { :unconfirmed(latest) }
+    none => if quiet_count >= 1 { :clear } else { :unheard }
+  }
+}
+
+fn Attempt.sighting(self) -> Sighting? {
+  if @finding is some(:leak(leak)) { Sighting { session: @number, leak } } else { none }
+}
+
+fn Sighting.agrees_with(self, other: Sighting) -> Bool {
+  @session != other.session and (@leak.place - other.leak.place).abs() <= place_tolerance
+}
