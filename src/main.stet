@@ -3,13 +3,15 @@ import cli
 import error
 import io
 import system
-import ./night
+import ./night { Night }
 import ./plan { Plan, SessionLength }
+import ./report
 import ./town
 
 // Finds water leaks, with listeners that pair off through lock files.
 type Command =
   | plan(map: cli.File, folder: cli.File, PlanOptions)  // set up a night in an empty folder
+  | report(folder: cli.File)                            // list the suspect and the unheard pipes
 
 data PlanOptions {
   night: NightLength = 1m,      // how long from now until morning
@@ -35,9 +37,19 @@ fn plan_night(map: Path, folder: Path, options: PlanOptions) {
   Console.print("Planned {pipe_count} for {town.listeners(pipes).size} listeners.")
 }
 
+fn print_report(tonight: Night) {
+  histories = tonight.plan.pipes.map(pipe => {
+    var folder = tonight.folder_of(pipe)
+    report.History { pipe, attempts: folder.attempts() }
+  })
+
+  io.write_stdout(report.write(histories))
+}
+
 fn perform(command: Command) {
   match command {
     :plan(map, folder, options) => plan_night(map.path(), folder.path(), options)
+    :report(folder) => print_report(night.open(folder.path()))
   }
 }
 

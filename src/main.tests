@@ -36,3 +36,28 @@ test "a bad map or setting plans nothing" {
     expect read_file("night/plan.json") is none
   })
 }
+
+test "a report needs a plan that can be read" {
+  with_map("", () => {
+    expect run_command("report night") == refusal(`"night/plan.json": no such file or folder`)
+    write_file("night/plan.json", "\{")
+    expect run_command("report night").stderr.contains("is damaged")
+  })
+}
+
+test "before anyone listens, every pipe is unheard" {
+  with_map("high,mill,inn,3,,,0,0", () => {
+    _ = run_command("plan map.csv night")
+    expect run_command("report night").stdout == """
+      Suspect, strongest first: none
+
+      Unconfirmed, strongest first: none
+
+      Unheard, most overdue first:
+        high  3 days overdue  no session was held
+
+      Clear: none
+
+      """
+  })
+}

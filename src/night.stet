@@ -1,10 +1,14 @@
 // The folder of one night, which is all that its listeners share.
 //
-//     plan.json    the map and the settings
+//     plan.json      the map and the settings
+//     pipes/NAME/    a pipe's sessions (see pipe_folder.stet)
+import error
 import file_trees
 import io
 import json
+import ./pipe_folder { PipeFolder }
 import ./plan { Plan }
+import ./town { Pipe }
 
 pub type Night { folder: Path, pub readonly plan: Plan }
 
@@ -26,4 +30,18 @@ pub fn create(folder: Path, plan: Plan) {
   io.save_new("{folder}/plan.json", json.encode(plan)) catch io.Error { reason: :exists, .. } {
     fail NotEmpty { folder: folder.display() }
   }
+}
+
+pub fn open(folder: Path) -> Night {
+  path: Path = "{folder}/plan.json"
+  contents = io.read(path)
+  plan = json.decode_saved<Plan>(contents) catch e {
+    fail error.other("{path.display()} is damaged: {e}")
+  }
+
+  Night { folder, plan }
+}
+
+pub fn Night.folder_of(self, pipe: Pipe) -> PipeFolder {
+  PipeFolder.new("{@folder}/pipes/{pipe.name}", pipe)
 }
