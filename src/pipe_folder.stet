@@ -1,10 +1,16 @@
 // A pipe's folder, which only the listeners at its two ends write to.
 //
-//     3.session           session 3 was agreed
-//     3.mill.recording    mill listened to all of it
+//     3.mill.TIME.invitation    mill proposes session 3, for as long as it holds this file
+//     3.session                 the same file, once the other end has accepted it
+//     3.mill.recording          mill listened to all of it
+//
+// The guest accepts by renaming the invitation, and the host withdraws by removing it. The kernel
+// lets only one of those happen, so the two can't disagree about whether they have a session.
 import io
 import json
 import ./evidence { Attempt, Recording }
+import ./held_file { HeldFile }
+import ./invitations { Invitation }
 import ./town { End, Pipe }
 
 pub type PipeFolder {
@@ -15,6 +21,70 @@ pub type PipeFolder {
 }
 
 pub fn PipeFolder.new(path: Path, pipe: Pipe) -> PipeFolder { PipeFolder { path, pipe } }
+
+pub fn PipeFolder.create(self) { io.make_folders(@path) }
+
+pub fn PipeFolder.invite(self, invitation: Invitation) -> HeldFile {
+  held_file.post(@invitation_path(invitation), json.encode(invitation))
+}
+
+// Returns the invitations that this end has out, and clears away any that it left when it died.
+pub fn PipeFolder.invitations_from(self, host: End) -> List<Invitation> {
+  var found = List<Invitation>()
+  for name in @list() {
+    [_, sender, _, "invitation"] = name.split('.').list() else continue
+    if sender != @pipe.listener_at(host) { continue }
+    match held_file.read("{@path}/{name}") {
+      some(message) => found.push(json.decode<Invitation>(message))
+      none => io.remove("{@path}/{name}", durable: false)
+    }
+  }
+
+  found
+}
+
+// Returns false if the invitation was withdrawn first, or another has taken its session's number.
+pub fn PipeFolder.accept(self, invitation: Invitation) -> Bool {
+  (from, to) = (@invitation_path(invitation), @session_path(invitation))
+  io.rename_new(from, to, durable: false) catch io.Error { reason: :missing | :exists, .. } {
+    return false
+  }
+
+  true
+}
+
+// Returns false if the invitation was accepted first. The host is then in that session.
+pub fn PipeFolder.withdraw(self, invitation: Invitation) -> Bool {
+  io.remove(@invitation_path(invitation), durable: false)
+  not @is_accepted(invitation)
+}
+
+pub fn PipeFolder.is_accepted(self, invitation: Invitation) -> Bool {
+  agreed = io.read(@session_path(invitation)) catch io.Error { reason: :missing, .. } {
+    return false
+  }
+
+  agreed == json.encode(invitation).bytes
+}
+
+// The time is in the name so that a slow guest can't accept a later invitation than the one it
+// read.
+fn PipeFolder.invitation_path(self, invitation: Invitation) -> Path {
+  (session, host) = (invitation.session, @pipe.listener_at(invitation.host))
+  name = "{session.number}.{host}.{session.starts.ms()}.invitation"
+  "{@path}/{name}"
+}
+
+fn PipeFolder.session_path(self, invitation: Invitation) -> Path {
+  name = "{invitation.session.number}.session"
+  "{@path}/{name}"
+}
+
+// The recording appears whole or not at all, and then outlasts a power cut.
+pub fn PipeFolder.save(self, recording: Recording) {
+  name = @recording_name(recording.session.number, recording.end)
+  io.save("{@path}/{name}", json.encode(recording))
+}
 
 // Returns every session that has begun, in order.
 pub fn PipeFolder.attempts(edit self) -> List<Attempt> {

@@ -1,0 +1,76 @@
+import system { FakeDisk, FakeLog }
+import ./evidence { Session }
+import ./sound
+
+with Fs, Disk, FileInfo, FileControl = FakeDisk.new(), Log = FakeLog.new()
+
+const pipe = Pipe { name: "high", from: "mill", to: "inn", days_overdue: 0 }
+
+fn new_folder() -> PipeFolder {
+  folder = PipeFolder.new("high", pipe)
+  folder.create()
+  folder
+}
+
+fn invitation_for(starts: Duration) -> Invitation {
+  session = Session { pipe: "high", number: 1, starts: Moment.epoch() + starts }
+  Invitation { session, is_suspicious: false, days_overdue: 0, row: 0, host: :from }
+}
+
+fn recording(end: End) -> Recording {
+  Recording { session: invitation_for(1s).session, end, samples: sound.make_up(pipe, end, 1, 1) }
+}
+
+test "an invitation that was accepted can't be withdrawn" {
+  var folder = new_folder()
+  invitation = invitation_for(1234567us)
+  _held = folder.invite(invitation)
+  expect folder.invitations_from(:to) == []
+  expect folder.invitations_from(:from) == [invitation]
+
+  expect folder.accept(invitation)
+  expect not folder.withdraw(invitation)
+  expect folder.attempts() == [Attempt { number: 1, finding: none }]
+}
+
+test "an invitation that was withdrawn can't be accepted, even once another is out" {
+  var folder = new_folder()
+  _first = folder.invite(invitation_for(1s))
+  expect folder.withdraw(invitation_for(1s))
+  _second = folder.invite(invitation_for(2s))
+  expect not folder.accept(invitation_for(1s))
+  expect folder.attempts() == []
+}
+
+test "a session's number goes to only one invitation" {
+  folder = new_folder()
+  _held = (folder.invite(invitation_for(1s)), folder.invite(invitation_for(2s)))
+  expect folder.accept(invitation_for(1s)) and not folder.accept(invitation_for(2s))
+  expect folder.withdraw(invitation_for(2s))
+}
+
+test "a dead host's invitation is cleared away" {
+  folder = new_folder()
+  _ = folder.invite(invitation_for(1s))
+  expect folder.invitations_from(:from) == []
+  expect io.list_names("high") == []
+}
+
+test "a session gets its finding when the second recording arrives" {
+  var folder = new_folder()
+  folder.save(recording(:from))
+  expect folder.attempts() == [Attempt { number: 1, finding: none }]
+  folder.save(recording(:to))
+  expect folder.attempts() == [Attempt { number: 1, finding: :quiet }]
+}
+
+test "a damaged recording doesn't count, and is reported once" {
+  var folder = new_folder()
+  folder.save(recording(:from))
+  io.save("high/1.inn.recording", json.encode(recording(:to)).first_bytes(900))
+  for _ in 0..2 {
+    expect folder.attempts() == [Attempt { number: 1, finding: none }]
+  }
+
+  expect Log.lines.size == 1 and Log.lines[0].contains("is damaged")
+}
