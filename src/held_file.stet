@@ -5,18 +5,18 @@ import io
 // Dropping this releases the lock, and leaves the file.
 pub type HeldFile { file: io.File }
 
-// Only one process may post to a given path.
+// Only one process may post under a given name.
 //
 // The file is new each time, and is locked before it gets its name. So nobody sees half a message,
 // and a reader that's frozen in the middle of `read` can't keep the owner from taking the lock.
 // Nothing is synced, since no lock outlasts a power cut.
-pub fn post(path: Path, message: [u8]) -> HeldFile {
-  draft: Path = "{path}.draft"
+pub fn post(folder: Path, name: Str, message: [u8]) -> HeldFile {
+  draft: Path = "{folder}/{name}.draft"
   io.remove(draft, durable: false)
   file = io.create_new(draft, none)
   file.lock(0s)
   file.add(message)
-  io.rename(draft, path, durable: false)
+  io.rename(draft, "{folder}/{name}", durable: false)
   HeldFile { file }
 }
 

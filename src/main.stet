@@ -3,15 +3,18 @@ import cli
 import error
 import io
 import system
+import ./listener
 import ./night { Night }
 import ./plan { Plan, SessionLength }
 import ./report
-import ./town
+import ./town { Name }
 
 // Finds water leaks, with listeners that pair off through lock files.
 type Command =
   | plan(map: cli.File, folder: cli.File, PlanOptions)  // set up a night in an empty folder
-  | report(folder: cli.File)                            // list the suspect and the unheard pipes
+  // be one listener, until its pipes are done or it's morning
+  | listen(folder: cli.File, name: Name)
+  | report(folder: cli.File)  // list the suspect and the unheard pipes
 
 data PlanOptions {
   night: NightLength = 1m,      // how long from now until morning
@@ -49,6 +52,7 @@ fn print_report(tonight: Night) {
 fn perform(command: Command) {
   match command {
     :plan(map, folder, options) => plan_night(map.path(), folder.path(), options)
+    :listen(folder, name) => listener.run(night.open(folder.path()), name)
     :report(folder) => print_report(night.open(folder.path()))
   }
 }

@@ -1,14 +1,8 @@
 // These tests run the real main on a simulated machine.
-import server/scenarios { CommandResult, check_all_or_nothing, read_file, run_command, write_file }
+import server/scenarios { CommandResult, read_file, run_command, write_file }
+import ./scene { with_map }
 
 with scenarios
-
-const header = "pipe,from,to,days_overdue,leak_at,leak_size,traffic,taps\n"
-
-// Runs a scene on a machine that has these rows in map.csv.
-fn with_map(rows: Str, scene: fn()) {
-  scenarios.run(main, autostart: false, files: [("map.csv", header + rows)], scene)
-}
 
 fn refusal(message: Str) -> CommandResult {
   CommandResult { exit_code: 1, stderr: "pairs: {message}\n" }

@@ -1,14 +1,17 @@
 // The folder of one night, which is all that its listeners share.
 //
-//     plan.json      the map and the settings
-//     pipes/NAME/    a pipe's sessions (see pipe_folder.stet)
+//     plan.json              the map and the settings
+//     listeners/NAME.lock    locked while that listener runs, to keep out a second copy of it
+//     listeners/NAME.free    its card, which it holds while it's open to invitations
+//     pipes/NAME/            a pipe's invitations and sessions (see pipe_folder.stet)
 import error
 import file_trees
 import io
 import json
+import ./held_file { HeldFile }
 import ./pipe_folder { PipeFolder }
 import ./plan { Plan }
-import ./town { Pipe }
+import ./town { Name, Pipe }
 
 pub type Night { folder: Path, pub readonly plan: Plan }
 
@@ -45,3 +48,25 @@ pub fn open(folder: Path) -> Night {
 pub fn Night.folder_of(self, pipe: Pipe) -> PipeFolder {
   PipeFolder.new("{@folder}/pipes/{pipe.name}", pipe)
 }
+
+pub data AlreadyListening { name: Name }
+
+AlreadyListening is Shown {
+  fn text(self) -> LogLine { "another process is already listening as {@name}" }
+}
+
+// Neighbors never probe this lock, so if it's busy, there really is another copy.
+pub fn Night.go_on_duty(self, name: Name) -> io.Lock {
+  io.make_folders("{@folder}/listeners", durable: false)
+  io.lock("{@folder}/listeners/{name}.lock", 0s) catch io.Error { reason: :busy, .. } {
+    fail AlreadyListening { name }
+  }
+}
+
+pub fn Night.post_card(self, name: Name) -> HeldFile {
+  held_file.post("{@folder}/listeners", "{name}.free", "")
+}
+
+pub fn Night.is_free(self, name: Name) -> Bool { held_file.read(@card_path(name)) is not none }
+
+fn Night.card_path(self, name: Name) -> Path { "{@folder}/listeners/{name}.free" }

@@ -25,7 +25,7 @@ pub fn PipeFolder.new(path: Path, pipe: Pipe) -> PipeFolder { PipeFolder { path,
 pub fn PipeFolder.create(self) { io.make_folders(@path) }
 
 pub fn PipeFolder.invite(self, invitation: Invitation) -> HeldFile {
-  held_file.post(@invitation_path(invitation), json.encode(invitation))
+  held_file.post(@path, @invitation_name(invitation), json.encode(invitation))
 }
 
 // Returns the invitations that this end has out, and clears away any that it left when it died.
@@ -69,10 +69,13 @@ pub fn PipeFolder.is_accepted(self, invitation: Invitation) -> Bool {
 
 // The time is in the name so that a slow guest can't accept a later invitation than the one it
 // read.
-fn PipeFolder.invitation_path(self, invitation: Invitation) -> Path {
+fn PipeFolder.invitation_name(self, invitation: Invitation) -> Text {
   (session, host) = (invitation.session, @pipe.listener_at(invitation.host))
-  name = "{session.number}.{host}.{session.starts.ms()}.invitation"
-  "{@path}/{name}"
+  "{session.number}.{host}.{session.starts.ms()}.invitation"
+}
+
+fn PipeFolder.invitation_path(self, invitation: Invitation) -> Path {
+  "{@path}/{@invitation_name(invitation)}"
 }
 
 fn PipeFolder.session_path(self, invitation: Invitation) -> Path {

@@ -9,3 +9,12 @@ pub type SessionLength = time.Milliseconds
 pub data Plan { pipes: Pipes, morning: Moment, session_length: SessionLength, seed: Int }
 
 pub Plan is Json { is_saved = true }
+
+// How long before its session an invitation goes out. It lapses when the session would start.
+pub fn Plan.notice(self) -> Duration { min(@session_length / 2, 2s) }
+
+// How often a listener looks at its neighbors' files. It polls, because Linux doesn't announce that
+// a lock was released, and gives a user too few inotify instances for a town's listeners.
+pub fn Plan.poll_interval(self) -> Duration { @notice() / 8 }
+
+pub fn Plan.has_time_for(self, starts: Moment) -> Bool { starts + @session_length <= @morning }

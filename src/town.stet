@@ -34,6 +34,10 @@ pub Pipe is Json
 
 pub type End = from | to
 
+pub fn End.other(self) -> End {
+  if self is :from { :to } else { :from }
+}
+
 pub fn Pipe.listener_at(self, end: End) -> Name {
   match end {
     :from => @from

@@ -1,0 +1,59 @@
+// One listener's view of one of its pipes.
+import ./evidence { Session }
+import ./invitations { Invitation }
+import ./night { Night }
+import ./pipe_folder { PipeFolder }
+import ./town { End, Name }
+
+pub type Link {
+  pub readonly folder: PipeFolder,
+  pub readonly row: Size,
+  pub readonly end: End,
+  pub readonly is_settled: Bool = false,
+}
+
+// Returns the pipes that end at this listener.
+pub fn links_of(tonight: Night, name: Name) -> List<Link> {
+  var links = List<Link>()
+  for row, pipe in tonight.plan.pipes {
+    for end in End.all {
+      if pipe.listener_at(end) == name {
+        links.push(Link { folder: tonight.folder_of(pipe), row, end })
+      }
+    }
+  }
+
+  links
+}
+
+pub fn Link.neighbor(self) -> Name { @folder.pipe.listener_at(@end.other()) }
+
+// Returns the invitation that this end would send now, or none if it shouldn't send one.
+pub fn Link.wish(edit self, tonight: Night) -> Invitation? {
+  if @is_settled { return none }
+
+  // A neighbor saves its recording before it posts its card. So the card is read first, and if it's
+  // up, no recording is missing from the attempts just because it's still being saved.
+  is_neighbor_free = tonight.is_free(@neighbor())
+  attempts = @folder.attempts()
+  standing = evidence.standing(attempts)
+  @is_settled = not standing.needs_listening()
+
+  starts = Clock.now() + tonight.plan.notice()
+  if @is_settled or not is_neighbor_free or not tonight.plan.has_time_for(starts) { return none }
+
+  number = (attempts.last()?.number else 0) + 1
+  Invitation {
+    session: Session { pipe: @folder.pipe.name, number, starts },
+    is_suspicious: standing is :unconfirmed(_),
+    days_overdue: @folder.pipe.days_overdue,
+    row: @row,
+    host: @end,
+  }
+}
+
+// Returns the neighbor's invitations that haven't lapsed.
+pub fn Link.offers(self) -> List<Invitation> {
+  if @is_settled { return [] }
+  @folder.invitations_from(@end.other()).filter(offer => Clock.now() < offer.session.starts)
+}

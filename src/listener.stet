@@ -1,0 +1,113 @@
+// One listener's night. It invites the free neighbor whose pipe is the most urgent, unless a better
+// invitation is waiting for it, and records each session that comes about. It never waits for a
+// lock.
+import tasks
+import ./diary { Diary }
+import ./evidence { Recording }
+import ./held_file { HeldFile }
+import ./invitations { Invitation }
+import ./link { Link }
+import ./microphone
+import ./night { Night }
+import ./pipe_folder { PipeFolder }
+import ./sound
+import ./town { Name }
+
+type Listener { tonight: Night, name: Name, links: List<Link>, diary: Diary, card: HeldFile? }
+
+pub data NotOnMap { name: Name }
+
+NotOnMap is Shown {
+  fn text(self) -> LogLine { "no pipe on the map ends at {@name}" }
+}
+
+// Returns when all of the listener's pipes are settled, or no more sessions fit before morning.
+pub fn run(take tonight: Night, name: Name) {
+  links = link.links_of(tonight, name)
+  if links.is_empty() { fail NotOnMap { name } }
+  _duty = tonight.go_on_duty(name)
+  for own in links { own.folder.create() }
+
+  diary = Diary.new(tonight.plan.session_length)
+  card = tonight.post_card(name)
+  var listener = Listener { tonight, name, links, diary, card }
+  while listener.has_work() { listener.take_turn() }
+}
+
+fn Listener.has_work(self) -> Bool {
+  @tonight.plan.has_time_for(Clock.now()) and not @links.all(own => own.is_settled)
+}
+
+fn Listener.take_turn(edit self) {
+  var wishes = List<Invitation>()
+  for edit own in @links {
+    if own.wish(@tonight) is some(wish) and @diary.has_room_for(wish.session) { wishes.push(wish) }
+  }
+
+  // There's no need to invite a neighbor to a pipe that it has already offered.
+  offers = @offers()
+  wishes.retain(wish => not offers.any(offer => offer.row == wish.row))
+
+  favorite = invitations.best(wishes)
+  if invitations.pick(favorite, offers) is some(offer) {
+    @join(offer)
+  } else if favorite is some(invitation) {
+    @host(invitation)
+  } else {
+    @pause()
+  }
+}
+
+fn Listener.offers(self) -> List<Invitation> { @links.flat_map(own => own.offers()) }
+
+fn Listener.pause(self) { _ = tasks.sleep(@tonight.plan.poll_interval()) }
+
+fn Listener.link_for(self, invitation: Invitation) -> read Link {
+  @links.first_where(own => own.row == invitation.row)
+    else panic("an invitation is for one of the listener's own pipes")
+}
+
+fn Listener.join(edit self, offer: Invitation) {
+  if not @diary.book(offer.session) { return @pause() }
+  if @link_for(offer).folder.accept(offer) { @attend(offer) } else { @diary.cancel(offer.session) }
+}
+
+fn Listener.host(edit self, invitation: Invitation) {
+  if not @diary.book(invitation.session) { panic("a wish is only made if there's room for it") }
+  _held = @link_for(invitation).folder.invite(invitation)
+  @wait_for_answer(invitation)
+
+  // Whatever ended the wait, the guest may have accepted since. Only the withdrawal can tell.
+  if @link_for(invitation).folder.withdraw(invitation) {
+    @diary.cancel(invitation.session)
+  } else {
+    @attend(invitation)
+  }
+}
+
+// Waits until the guest stops being free, which it does when it joins this session or another, or
+// until the invitation lapses or a better one arrives.
+fn Listener.wait_for_answer(self, invitation: Invitation) {
+  guest = @link_for(invitation).neighbor()
+  lapses = Clock.monotonic() + @tonight.plan.notice()
+  while Clock.monotonic() < lapses
+      and @tonight.is_free(guest)
+      and invitations.pick(invitation, @offers()) is none {
+    @pause()
+  }
+}
+
+fn Listener.attend(edit self, invitation: Invitation) {
+  @card = none
+  (own, session, plan) = (@link_for(invitation), invitation.session, @tonight.plan)
+  about: LogLine = "session {session.number} of {session.pipe} with {own.neighbor()}"
+  if microphone.listen_through(session.starts, plan.session_length) {
+    samples = sound.make_up(own.folder.pipe, own.end, plan.seed, session.number)
+    own.folder.save(Recording { session, end: own.end, samples })
+    Log.line("{@name}: recorded {about}")
+  } else {
+    Log.line("{@name}: missed part of {about}")
+  }
+
+  @card = @tonight.post_card(@name)
+}

@@ -1,0 +1,60 @@
+// Each listener here is a process of its own, on one simulated disk.
+import server/scenarios { CommandResult, run_command, wait }
+import ./scene { expect_all_to_finish, listed_as, sessions, start_listeners, with_night }
+
+with scenarios
+
+const triangle = "ab,a,b,0,40,5,0,0\nbc,b,c,0,,,0,0\nca,c,a,0,,,0,0"
+
+test "a leak takes two sessions, and a sound pipe one" {
+  with_night(triangle, 1m, () => {
+    expect_all_to_finish(start_listeners(["a", "b", "c"]))
+    expect listed_as("Suspect") == ["ab"] and listed_as("Clear") == ["bc", "ca"]
+    expect sessions().map(session => session.pipe).sorted() == ["ab", "ab", "bc", "ca"]
+  })
+}
+
+test "a circle of listeners hears every pipe, in whatever order they act" {
+  with_night(triangle, 1m, () => {
+    simulate(only: [], () => expect_all_to_finish(start_listeners(["a", "b", "c"])))
+    expect listed_as("Suspect") == ["ab"] and listed_as("Clear") == ["bc", "ca"]
+  })
+}
+
+test "overdue pipes come first, and a suspicious one is repeated before the rest" {
+  rows = "new,hub,a,1,,,0,0\nold,hub,b,90,,,0,0\nleaky,hub,c,30,40,5,0,0\nmiddle,hub,d,20,,,0,0"
+  with_night(rows, 1m, () => {
+    spokes = start_listeners(["a", "b", "c", "d"])
+    wait(1s)
+    expect_all_to_finish(start_listeners(["hub"]) + spokes)
+    expect sessions().map(session => session.pipe) == ["old", "leaky", "leaky", "middle", "new"]
+  })
+}
+
+test "a pipe whose other end never comes is left unheard at morning" {
+  with_night(triangle, 8s, () => {
+    expect_all_to_finish(start_listeners(["a", "b"]))
+    expect listed_as("Suspect") == ["ab"] and listed_as("Unheard") == ["bc", "ca"]
+  })
+}
+
+test "a leak that was heard once by morning isn't suspect" {
+  with_night("ab,a,b,0,40,5,0,0", 2500ms, () => {
+    expect_all_to_finish(start_listeners(["a", "b"]))
+    expect listed_as("Suspect") == [] and listed_as("Unconfirmed") == ["ab"]
+  })
+}
+
+test "a listener has to be on the map, and can't run twice" {
+  with_night(triangle, 1m, () => {
+    expect run_command("listen night z")
+      == CommandResult { exit_code: 1, stderr: "pairs: no pipe on the map ends at z\n" }
+
+    _ = start_listeners(["a"])
+    wait(1s)
+    expect run_command("listen night a") == CommandResult {
+      exit_code: 1,
+      stderr: "pairs: another process is already listening as a\n",
+    }
+  })
+}

@@ -1,0 +1,70 @@
+// Helpers for tests that run the real main on a simulated machine, with its night in night/.
+import json
+import server/scenarios { HostProcess, main_host, run_command, start_command }
+import ./evidence { Recording, Session }
+import ./invitations { Invitation }
+import ./main
+import ./town
+
+const header = "pipe,from,to,days_overdue,leak_at,leak_size,traffic,taps\n"
+
+// Runs a scene on a machine that has these rows in map.csv.
+pub fn with_map(rows: Str, scene: fn()) {
+  scenarios.run(main.main, autostart: false, files: [("map.csv", header + rows)], scene)
+}
+
+// The same, with a night planned. Its sessions last a second.
+pub fn with_night(rows: Str, length: Duration, scene: fn()) {
+  with_map(rows, () => {
+    expect run_command("plan map.csv night --night {length}").exit_code == 0
+    scene()
+    expect_no_overlap(town.parse_map(header + rows))
+  })
+}
+
+pub fn start_listeners(names: [Str]) -> List<HostProcess> {
+  names.map(name => start_command("listen night {name}"))
+}
+
+pub fn expect_all_to_finish(processes: [HostProcess]) {
+  for process in processes { expect process.wait_for_exit(2m) == 0 }
+}
+
+// Returns the pipes in the section of the report whose title begins with this word, in order.
+pub fn listed_as(title: Str) -> List<Text> {
+  report = run_command("report night").stdout
+  section = report.split_text("\n\n").first_where(part => part.starts_with(title))
+    else panic("the report has no such section")
+  section.lines()[1..].filter_map(line => line.words().first().map(word => Text(word)))
+}
+
+fn files_ending_in(suffix: Str) -> List<List<u8>> {
+  main_host().edit_disk(disk => {
+    disk.files.filter_map((path, contents) => if path.ends_with(suffix) {
+      copy contents
+    } else {
+      none
+    })
+  })
+}
+
+// Returns every session that was agreed or recorded, earliest first.
+pub fn sessions() -> List<Session> {
+  // A power cut can empty a session's own file, which isn't synced, but never a recording.
+  agreed = files_ending_in(".session").filter(contents => not contents.is_empty())
+  all = agreed.map(contents => json.decode<Invitation>(contents).session)
+    + files_ending_in(".recording").map(contents => json.decode<Recording>(contents).session)
+  var found = List<Session>()
+  for session in all { found.push_unique(session) }
+  found.sorted_by(session => session.starts)
+}
+
+// Checks the first rule from the files alone. Sessions that were broken off count too.
+fn expect_no_overlap(pipes: [town.Pipe]) {
+  all = sessions()
+  for name in town.listeners(pipes) {
+    own = pipes.filter(pipe => pipe.from == name or pipe.to == name).map(pipe => pipe.name)
+    attended = all.filter(session => own.has(session.pipe))
+    for at in 1..attended.size { expect attended[at].starts - attended[at - 1].starts >= 1s }
+  }
+}
