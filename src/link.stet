@@ -1,5 +1,5 @@
 // One listener's view of one of its pipes.
-import ./evidence { Session }
+import ./evidence { Attempt, Session }
 import ./invitations { Invitation }
 import ./night { Night }
 import ./pipe_folder { PipeFolder }
@@ -10,6 +10,8 @@ pub type Link {
   pub readonly row: Size,
   pub readonly end: End,
   pub readonly is_settled: Bool = false,
+  last_try: MonotonicTime? = none,  // When its latest session ended, or invitation lapsed.
+  lapses: Size = 0,                 // How many invitations have lapsed since its latest session.
 }
 
 // Returns the pipes that end at this listener.
@@ -41,6 +43,7 @@ pub fn Link.wish(edit self, tonight: Night) -> Invitation? {
 
   starts = Clock.now() + tonight.plan.notice()
   if @is_settled or not is_neighbor_free or not tonight.plan.has_time_for(starts) { return none }
+  if @is_resting(attempts, tonight.plan.session_length) { return none }
 
   number = (attempts.last()?.number else 0) + 1
   Invitation {
@@ -51,6 +54,19 @@ pub fn Link.wish(edit self, tonight: Night) -> Invitation? {
     host: @end,
   }
 }
+
+// A pipe rests for one session's length for each setback in a row. The rest has to keep growing, or
+// a few noisy streets or frozen neighbors could take turns at using up a listener's whole night.
+fn Link.is_resting(self, attempts: [Attempt], session_length: Duration) -> Bool {
+  last_try = @last_try else return false
+  last_useful = attempts.find_last_where(attempt => not attempt.is_wasted()) else -1
+  wasted_in_a_row = attempts.size - 1 - last_useful
+  Clock.monotonic() < last_try + session_length * (wasted_in_a_row + @lapses)
+}
+
+pub fn Link.note_session(edit self) { (@last_try, @lapses) = (Clock.monotonic(), 0) }
+
+pub fn Link.note_lapse(edit self) { (@last_try, @lapses) = (Clock.monotonic(), @lapses + 1) }
 
 // Returns the neighbor's invitations that haven't lapsed.
 pub fn Link.offers(self) -> List<Invitation> {

@@ -62,7 +62,7 @@ fn Listener.offers(self) -> List<Invitation> { @links.flat_map(own => own.offers
 
 fn Listener.pause(self) { _ = tasks.sleep(@tonight.plan.poll_interval()) }
 
-fn Listener.link_for(self, invitation: Invitation) -> read Link {
+fn Listener.link_for(self, invitation: Invitation) -> edit Link {
   @links.first_where(own => own.row == invitation.row)
     else panic("an invitation is for one of the listener's own pipes")
 }
@@ -86,13 +86,12 @@ fn Listener.host(edit self, invitation: Invitation) {
 }
 
 // Waits until the guest stops being free, which it does when it joins this session or another, or
-// until the invitation lapses or a better one arrives.
-fn Listener.wait_for_answer(self, invitation: Invitation) {
-  guest = @link_for(invitation).neighbor()
-  lapses = Clock.monotonic() + @tonight.plan.notice()
-  while Clock.monotonic() < lapses
-      and @tonight.is_free(guest)
-      and invitations.pick(invitation, @offers()) is none {
+// until a better invitation arrives or this one lapses.
+fn Listener.wait_for_answer(edit self, invitation: Invitation) {
+  guest = copy @link_for(invitation).neighbor()
+  deadline = Clock.monotonic() + @tonight.plan.notice()
+  while @tonight.is_free(guest) and invitations.pick(invitation, @offers()) is none {
+    if Clock.monotonic() >= deadline { return @link_for(invitation).note_lapse() }
     @pause()
   }
 }
@@ -109,5 +108,6 @@ fn Listener.attend(edit self, invitation: Invitation) {
     Log.line("{@name}: missed part of {about}")
   }
 
+  @link_for(invitation).note_session()
   @card = @tonight.post_card(@name)
 }

@@ -58,3 +58,32 @@ test "a listener has to be on the map, and can't run twice" {
     }
   })
 }
+
+test "a session that traffic spoiled is repeated" {
+  with_night("ab,a,b,0,40,5,70,0", 1m, () => {
+    expect_all_to_finish(start_listeners(["a", "b"]))
+    expect listed_as("Suspect") == ["ab"] and sessions().size > 2
+  })
+}
+
+test "streets that are never quiet don't keep a less urgent pipe from being heard" {
+  rows =
+    "ac,a,c,90,,,100,0\nad,a,d,90,,,100,0\nbe,b,e,90,,,100,0\nbf,b,f,90,,,100,0\nab,a,b,0,,,0,0"
+  with_night(rows, 30s, () => {
+    first = start_listeners(["a", "c", "d", "e", "f"])
+    wait(700ms)  // So a and b don't finish their sessions in step.
+    expect_all_to_finish(start_listeners(["b"]) + first)
+    expect listed_as("Clear") == ["ab"] and listed_as("Unheard") == ["ac", "ad", "be", "bf"]
+  })
+}
+
+test "neighbors that look free but never answer don't keep a pipe from being heard" {
+  rows = "b,hub,b,9,,,0,0\nc,hub,c,9,,,0,0\nd,hub,d,9,,,0,0\ne,hub,e,9,,,0,0\nlast,hub,z,0,,,0,0"
+  with_night(rows, 20s, () => {
+    frozen = start_listeners(["b", "c", "d", "e"])
+    wait(1s)
+    for process in frozen { process.signal(:stop) }
+    expect_all_to_finish(start_listeners(["hub", "z"]))
+    expect listed_as("Clear") == ["last"]
+  })
+}
