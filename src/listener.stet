@@ -28,6 +28,12 @@ pub fn run(take tonight: Night, name: Name) {
   _duty = tonight.go_on_duty(name)
   for own in links { own.folder.create() }
 
+  // An earlier run may have died with an invitation out or a session under way, and its partner
+  // may still be recording. Whatever it promised is over after this long.
+  if tonight.has_card(name) {
+    _ = tasks.sleep(tonight.plan.notice() + tonight.plan.session_length)
+  }
+
   diary = Diary.new(tonight.plan.session_length)
   card = tonight.post_card(name)
   var listener = Listener { tonight, name, links, diary, card }

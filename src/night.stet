@@ -57,6 +57,8 @@ AlreadyListening is Shown {
 
 // Neighbors never probe this lock, so if it's busy, there really is another copy.
 pub fn Night.go_on_duty(self, name: Name) -> io.Lock {
+  // Recordings are only durable if pipes/ is, and whoever made it may have died before syncing it.
+  io.make_folders("{@folder}/pipes")
   io.make_folders("{@folder}/listeners", durable: false)
   io.lock("{@folder}/listeners/{name}.lock", 0s) catch io.Error { reason: :busy, .. } {
     fail AlreadyListening { name }
@@ -66,6 +68,9 @@ pub fn Night.go_on_duty(self, name: Name) -> io.Lock {
 pub fn Night.post_card(self, name: Name) -> HeldFile {
   held_file.post("{@folder}/listeners", "{name}.free", "")
 }
+
+// A card stays after its listener has gone, though nobody holds it then.
+pub fn Night.has_card(self, name: Name) -> Bool { io.exists(@card_path(name)) }
 
 pub fn Night.is_free(self, name: Name) -> Bool { held_file.read(@card_path(name)) is not none }
 

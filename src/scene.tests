@@ -50,8 +50,8 @@ fn files_ending_in(suffix: Str) -> List<List<u8>> {
 
 // Returns every session that was agreed or recorded, earliest first.
 pub fn sessions() -> List<Session> {
-  // A power cut can empty a session's own file, which isn't synced, but never a recording.
-  agreed = files_ending_in(".session").filter(contents => not contents.is_empty())
+  // A power cut can empty or zero a session's own file, which isn't synced, but never a recording.
+  agreed = files_ending_in(".session").filter(contents => contents.any(byte => byte != 0))
   all = agreed.map(contents => json.decode<Invitation>(contents).session)
     + files_ending_in(".recording").map(contents => json.decode<Recording>(contents).session)
   var found = List<Session>()

@@ -1,0 +1,93 @@
+// Listeners that die, freeze or lose their disk. `with_night` checks after each of these that no
+// listener was in two sessions at once.
+import sim
+import server/scenarios { becomes_true, move_clock, read_file, run_command, wait }
+import ./scene { expect_all_to_finish, listed_as, sessions, start_listeners, with_night }
+
+with scenarios
+
+fn wait_for_first_session() {
+  expect becomes_true(5s, () => not sessions().is_empty())
+  wait(sessions()[0].starts - Clock.now() + 100ms)
+}
+
+fn has_recorded(listener: Str, number: Int) -> Bool {
+  read_file("night/pipes/ab/{number}.{listener}.recording") is not none
+}
+
+test "a session doesn't count if one end dies in it" {
+  with_night("ab,a,b,0,,,0,0", 5s, () => {
+    listeners = start_listeners(["a", "b"])
+    wait_for_first_session()
+    listeners[1].signal(:kill)
+    expect_all_to_finish(listeners[..1])
+    expect has_recorded("a", 1) and listed_as("Unheard") == ["ab"]
+  })
+}
+
+test "a session doesn't count if one end is frozen for part of it, and is repeated" {
+  with_night("ab,a,b,0,,,0,0", 1m, () => {
+    listeners = start_listeners(["a", "b"])
+    wait_for_first_session()
+    listeners[1].signal(:stop)
+    wait(600ms)
+    listeners[1].signal(:cont)
+    expect_all_to_finish(listeners)
+    expect has_recorded("a", 1) and not has_recorded("b", 1)
+    expect listed_as("Clear") == ["ab"] and sessions().size == 2
+  })
+}
+
+test "a listener that's restarted in a session doesn't join another until that one is over" {
+  with_night("ab,a,b,9,,,0,0\nbc,b,c,0,,,0,0", 1m, () => {
+    others = start_listeners(["a", "c"])
+    wait(1s)
+    first_life = start_listeners(["b"])
+    wait_for_first_session()
+    first_life[0].signal(:kill)
+    expect_all_to_finish(start_listeners(["b"]) + others)
+    expect listed_as("Clear") == ["ab", "bc"]
+  })
+}
+
+test "a clock that's set back costs one session, and doesn't stall anyone" {
+  with_night("ab,a,b,0,,,0,0", 1m, () => {
+    listeners = start_listeners(["a", "b"])
+    wait_for_first_session()
+    move_clock(-1h)
+    expect_all_to_finish(listeners)
+    expect not has_recorded("a", 1) and listed_as("Clear") == ["ab"]
+  })
+}
+
+const triangle = "ab,a,b,0,40,5,0,0\nbc,b,c,0,,,0,0\nca,c,a,0,,,0,0"
+
+// Runs the triangle's listeners through the failures, and then starts again any that have gone.
+fn survive(faults: [sim.FaultKind]) {
+  with_night(triangle, 48h, () => {
+    first = simulate(only: faults, () => {
+      listeners = start_listeners(["a", "b", "c"])
+      wait(4s)
+      listeners
+    })
+
+    wait(2s)
+    running = first.filter(process => process.exit_code() is none)
+    gone = first.filter(process => process.exit_code() is not none)
+    names = gone.map(process => process.words().last() else panic("a listener has a name"))
+    expect_all_to_finish(start_listeners(names.map(name => name[..])) + running)
+    expect listed_as("Suspect") == ["ab"] and listed_as("Clear") == ["bc", "ca"]
+  })
+}
+
+test "whichever listener is killed, and whenever, the night can be finished" {
+  survive([:process_crash])
+}
+
+test "whenever the power fails, the night can be finished" {
+  survive([:crash, :power_loss, :torn_power_loss])
+}
+
+test "when the disk fails or is slow, the night can be finished" {
+  survive([:error, :disk_full, :cut_short, :slow])
+}
