@@ -23,6 +23,26 @@ NotOnMap is Shown {
 
 // Returns when all of the listener's pipes are settled, or no more sessions fit before morning.
 pub fn run(take tonight: Night, name: Name) {
+  // It invites or accepts only for a session that it has just found room for in its diary.
+  claim before PipeFolder.invite(_, invitation) {
+    last Diary.book(_, session) returned true and session == invitation.session
+  }
+
+  claim before PipeFolder.accept(_, invitation) {
+    last Diary.book(_, session) returned true and session == invitation.session
+  }
+
+  // It takes a session out of its diary only once nobody can be counting on it.
+  claim before Diary.cancel(_, session) {
+    (last PipeFolder.withdraw(_, sent) returned true and sent.session == session)
+      or (last PipeFolder.accept(_, offer) returned false and offer.session == session)
+  }
+
+  // It saves a recording only of a session that it listened to from start to end.
+  claim before PipeFolder.save(_, recording) {
+    last microphone.listen_through(starts, _) returned true and starts == recording.session.starts
+  }
+
   links = link.links_of(tonight, name)
   if links.is_empty() { fail NotOnMap { name } }
   _duty = tonight.go_on_duty(name)
