@@ -1,6 +1,7 @@
 // One listener's night. It invites the free neighbor whose pipe is the most urgent, unless a better
 // invitation is waiting for it, and records each session that comes about. It never waits for a
 // lock.
+import system
 import tasks
 import ./diary { Diary }
 import ./evidence { Recording }
@@ -125,15 +126,17 @@ fn Listener.wait_for_answer(edit self, invitation: Invitation) {
 fn Listener.attend(edit self, invitation: Invitation) {
   @card = none
   (own, session, plan) = (@link_for(invitation), invitation.session, @tonight.plan)
-  about: LogLine = "session {session.number} of {session.pipe} with {own.neighbor()}"
+  about = "session {session.number} of {session.pipe} with {own.neighbor()}"
   if microphone.listen_through(session.starts, plan.session_length) {
     samples = sound.make_up(own.folder.pipe, own.end, plan.seed, session.number)
     own.folder.save(Recording { session, end: own.end, samples })
-    Log.line("{@name}: recorded {about}")
+    @say("recorded {about}")
   } else {
-    Log.line("{@name}: missed part of {about}")
+    @say("missed part of {about}")
   }
 
   @link_for(invitation).note_session()
   @card = @tonight.post_card(@name)
 }
+
+fn Listener.say(self, news: Str) { Log.line(system.unquoted_line("{@name}: {news}")) }

@@ -3,6 +3,7 @@ import cli
 import error
 import io
 import system
+import ./crew
 import ./listener
 import ./night { Night }
 import ./plan { Plan, SessionLength }
@@ -12,9 +13,9 @@ import ./town { Name }
 // Finds water leaks, with listeners that pair off through lock files.
 type Command =
   | plan(map: cli.File, folder: cli.File, PlanOptions)  // set up a night in an empty folder
-  // be one listener, until its pipes are done or it's morning
-  | listen(folder: cli.File, name: Name)
-  | report(folder: cli.File)  // list the suspect and the unheard pipes
+  | run(folder: cli.File)                               // start every listener, and then report
+  | listen(folder: cli.File, name: Name)                // be one of the listeners
+  | report(folder: cli.File)                            // list the suspect and unheard pipes
 
 data PlanOptions {
   night: NightLength = 1m,      // how long from now until morning
@@ -49,9 +50,16 @@ fn print_report(tonight: Night) {
   io.write_stdout(report.write(histories))
 }
 
+fn run_night(tonight: Night) {
+  all_succeeded = crew.run(tonight)
+  print_report(tonight)
+  if not all_succeeded { fail error.other("not every listener finished its night") }
+}
+
 fn perform(command: Command) {
   match command {
     :plan(map, folder, options) => plan_night(map.path(), folder.path(), options)
+    :run(folder) => run_night(night.open(folder.path()))
     :listen(folder, name) => listener.run(night.open(folder.path()), name)
     :report(folder) => print_report(night.open(folder.path()))
   }

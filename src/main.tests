@@ -1,6 +1,6 @@
 // These tests run the real main on a simulated machine.
-import server/scenarios { CommandResult, read_file, run_command, write_file }
-import ./scene { with_map }
+import server/scenarios { CommandResult, read_file, run_command, wait, write_file }
+import ./scene { listed_as, start_listeners, with_map, with_night }
 
 with scenarios
 
@@ -53,5 +53,30 @@ test "before anyone listens, every pipe is unheard" {
       Clear: none
 
       """
+  })
+}
+
+test "run starts every listener, and then reports" {
+  with_night("high,mill,inn,0,40,5,0,0\nlow,inn,quay,0,,,0,0", 1m, () => {
+    outcome = run_command("run night")
+    expect outcome.exit_code == 0 and outcome.stdout == run_command("report night").stdout
+    expect listed_as("Suspect") == ["high"] and listed_as("Clear") == ["low"]
+  })
+}
+
+test "run still reports if a listener fails, and says which" {
+  with_night("high,mill,inn,0,,,0,0", 1m, () => {
+    _ = start_listeners(["mill"])
+    wait(1s)
+    outcome = run_command("run night")
+    expect outcome.exit_code == 1 and outcome.stderr.contains("pairs: mill failed with exit code 1")
+    expect outcome.stdout.contains("Clear:\n  high")
+  })
+}
+
+test "a map with no pipes has an empty report" {
+  with_night("", 1m, () => {
+    outcome = run_command("run night")
+    expect outcome.exit_code == 0 and outcome.stdout.count(": none\n") == 4
   })
 }

@@ -13,7 +13,7 @@ import ./pipe_folder { PipeFolder }
 import ./plan { Plan }
 import ./town { Name, Pipe }
 
-pub type Night { folder: Path, pub readonly plan: Plan }
+pub type Night { pub readonly folder: Path, pub readonly plan: Plan }
 
 pub data NotEmpty { folder: Text }
 

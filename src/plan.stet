@@ -3,10 +3,13 @@ import json { Json }
 import time
 import ./town { Pipes }
 
-pub type SessionLength = time.Milliseconds
-  where it >= 100ms, "must be at least 100ms, to leave neighbors time to answer"
+const shortest_session = 100ms
 
-pub data Plan { pipes: Pipes, morning: Moment, session_length: SessionLength, seed: Int }
+pub type SessionLength = Duration
+  where it >= shortest_session, "must be at least 100ms, to leave neighbors time to answer"
+
+pub data Plan { pipes: Pipes, morning: Moment, session_length: time.Milliseconds, seed: Int }
+  where session_length >= shortest_session
 
 pub Plan is Json { is_saved = true }
 

@@ -10,7 +10,13 @@ const header = "pipe,from,to,days_overdue,leak_at,leak_size,traffic,taps\n"
 
 // Runs a scene on a machine that has these rows in map.csv.
 pub fn with_map(rows: Str, scene: fn()) {
-  scenarios.run(main.main, autostart: false, files: [("map.csv", header + rows)], scene)
+  scenarios.run(
+    main.main,
+    autostart: false,
+    files: [("map.csv", header + rows)],
+    other_programs: _ => main.main(),
+    scene,
+  )
 }
 
 // The same, with a night planned. Its sessions last a second.
