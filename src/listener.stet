@@ -39,6 +39,16 @@ pub fn run(take tonight: Night, name: Name) {
       or (last PipeFolder.accept(_, offer) returned false and offer.session == session)
   }
 
+  // It listens only to a session that was agreed.
+  claim before microphone.listen_through(starts, _) {
+    (last PipeFolder.withdraw(_, sent) returned false and sent.session.starts == starts)
+      or (last PipeFolder.accept(_, offer) returned true and offer.session.starts == starts)
+  }
+
+  // Its diary and its microphone both take a session to be as long as the plan says.
+  claim before Diary.new(length) { length == old tonight.plan.session_length }
+  claim before microphone.listen_through(_, length) { length == old tonight.plan.session_length }
+
   // It saves a recording only of a session that it listened to from start to end.
   claim before PipeFolder.save(_, recording) {
     last microphone.listen_through(starts, _) returned true and starts == recording.session.starts
