@@ -16,3 +16,25 @@ The brief leaves these open. Each has the answer that the program gives today.
 4. A pipe is called suspect only after two separate sessions agree.
 5. A dead listener, a frozen one or a noisy street doesn't keep other pipes from being heard.
 6. The morning's report lists every pipe once, and never calls a pipe clear that wasn't heard.
+
+## Other rules
+- A listener leaves when all its pipes are suspect or clear, or when no more sessions fit before
+  morning. Until then it waits for a missing neighbor.
+- No session is proposed that would end after morning.
+- An invitation goes out half a session before it starts, or 2 seconds if that's less.
+- A listener that's a quarter of a session off at a check-in saves nothing for that session. So a
+  machine that's overloaded needs a longer `--session`, which can't be under 100ms.
+- A pipe rests for one session's length for each setback in a row: a session that was spoiled or
+  unfinished, or an invitation that lapsed. There's no limit on repeats but morning.
+- A restarted listener first sits out an invitation's notice and one session.
+- Session times and morning are by the wall clock. Setting it loses the sessions under way.
+- A damaged recording is reported on standard error, and its session doesn't count.
+- A suspect pipe's strength and place are the averages of the two sessions that agreed. Pipes that
+  tie keep the map's order.
+- Two taps that happen to run at the same place make a sound pipe suspect, as they would in a street.
+- The same map and seed give the same readings for a pipe's session of a given number.
+- A name is 1 to 200 ASCII letters, digits, `-` or `_`, and doesn't begin with `-`.
+- `run` doesn't restart a listener. If one fails, or is still there 10 seconds after morning and is
+  killed, it prints the report and exits with 1. Its listeners die with it, and running it again
+  carries on the same night.
+- The night's folder has to be on a local disk, and its listeners run as one user.
