@@ -26,7 +26,8 @@ The brief leaves these open. Each has the answer that the program gives today.
   machine that's overloaded needs a longer `--session`, which can't be under 100ms.
 - A pipe rests for one session's length for each setback in a row: a session that was spoiled or
   unfinished, or an invitation that lapsed. There's no limit on repeats but morning.
-- A restarted listener first sits out an invitation's notice and one session.
+- A restarted listener first sits out an invitation's notice and one session. If no session would
+  fit after that, it leaves at once.
 - Session times and morning are by the wall clock. Setting it loses the sessions under way.
 - A damaged recording is reported on standard error, and its session doesn't count.
 - A suspect pipe's strength and place are the averages of the two sessions that agreed. Pipes that

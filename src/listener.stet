@@ -62,7 +62,9 @@ pub fn run(take tonight: Night, name: Name) {
   // An earlier run may have died with an invitation out or a session under way, and its partner
   // may still be recording. Whatever it promised is over after this long.
   if tonight.has_card(name) {
-    _ = tasks.sleep(tonight.plan.notice() + tonight.plan.session_length)
+    sit_out = tonight.plan.notice() + tonight.plan.session_length
+    if not tonight.plan.has_time_for(Clock.now() + sit_out) { return }
+    _ = tasks.sleep(sit_out)
   }
 
   diary = Diary.new(tonight.plan.session_length)

@@ -74,6 +74,17 @@ test "run still reports if a listener fails, and says which" {
   })
 }
 
+test "a night that's run again after morning is reported at once, however long its sessions are" {
+  with_map("high,mill,inn,0,,,0,0", () => {
+    _ = run_command("plan map.csv night --night 2m --session 1m")
+    first = run_command("run night")
+    wait(1m)
+    began = Clock.now()
+    expect run_command("run night") == CommandResult { stdout: first.stdout }
+    expect Clock.now() - began < 1s and listed_as("Clear") == ["high"]
+  })
+}
+
 test "a map with no pipes has an empty report" {
   with_night("", 1m, () => {
     outcome = run_command("run night")
