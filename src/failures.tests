@@ -50,6 +50,29 @@ test "a listener that's restarted in a session doesn't join another until that o
   })
 }
 
+test "a listener sits out a notice and a session, however soon after agreeing it's restarted" {
+  with_night("ab,a,b,9,,,0,0\nac,a,c,0,,,0,0\nbd,b,d,0,,,0,0", 1m, () => {
+    // One of these two is the first session's host, and the other its guest.
+    ends = start_listeners(["a", "b"])
+    while sessions().is_empty() { wait(5ms) }
+    expect sessions()[0].starts - Clock.now() > 300ms
+    others = start_listeners(["c", "d"])
+    wait(each(0ms, 200ms, 450ms, 1200ms))
+
+    victim = each(0, 1)
+    (name, other_pipe) = [("a", "ac"), ("b", "bd")][victim]
+    ends[victim].signal(:kill)
+    restarted = Clock.now()
+    expect_all_to_finish(start_listeners([name]) + [ends[1 - victim]] + others)
+    expect listed_as("Clear") == ["ab", "ac", "bd"]
+
+    // It sits out 1.5s, and its next session needs a notice of its own.
+    next =
+      sessions()[1..].first_where(session => session.pipe == "ab" or session.pipe == other_pipe)
+    expect next is some(session) and 2s <= session.starts - restarted < 2200ms
+  })
+}
+
 test "a clock that's set back costs one session, and doesn't stall anyone" {
   with_night("ab,a,b,0,,,0,0", 1m, () => {
     listeners = start_listeners(["a", "b"])

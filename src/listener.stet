@@ -11,6 +11,7 @@ import ./link { Link }
 import ./microphone
 import ./night { Night }
 import ./pipe_folder { PipeFolder }
+import ./plan { Plan }
 import ./sound
 import ./town { Name }
 
@@ -54,6 +55,11 @@ pub fn run(take tonight: Night, name: Name) {
     last microphone.listen_through(starts, _) returned true and starts == recording.session.starts
   }
 
+  // It posts its card only once it's on duty and has sat out any earlier run. It promises nothing
+  // until then, so a run that promised anything has left a card for the next one to find.
+  claim before Night.post_card(_, posted) { posted == name and has_sat_out(old tonight.plan, name) }
+  claim before Diary.book(_, _) { Night.post_card returned _ }
+
   links = link.links_of(tonight, name)
   if links.is_empty() { fail NotOnMap { name } }
   _duty = tonight.go_on_duty(name)
@@ -64,7 +70,7 @@ pub fn run(take tonight: Night, name: Name) {
   if tonight.has_card(name) {
     sit_out = tonight.plan.notice() + tonight.plan.session_length
     if not tonight.plan.has_time_for(Clock.now() + sit_out) { return }
-    _ = tasks.sleep(sit_out)
+    if not sleep_through(sit_out) { return }
   }
 
   diary = Diary.new(tonight.plan.session_length)
@@ -72,6 +78,15 @@ pub fn run(take tonight: Night, name: Name) {
   var listener = Listener { tonight, name, links, diary, card }
   while listener.has_work() { listener.take_turn() }
 }
+
+// Either no earlier run left a card, or this one has slept for a notice and a session.
+spec fn has_sat_out(plan: Plan, name: Name) -> Bool {
+  Night.go_on_duty(_, name) returned _
+    and (last Night.has_card(_, name) returned false
+      or any sleep_through(time) returned true { time >= plan.notice() + plan.session_length })
+}
+
+fn sleep_through(time: Duration) -> Bool { tasks.sleep(time) is :woke }
 
 fn Listener.has_work(self) -> Bool {
   @tonight.plan.has_time_for(Clock.now()) and not @links.all(own => own.is_settled)
