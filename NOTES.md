@@ -20,8 +20,9 @@ The brief leaves these open. Each has the answer that the program gives today.
 ## Other rules
 - A listener leaves when all its pipes are suspect or clear, or when no more sessions fit before
   morning. Until then it waits for a missing neighbor.
-- No session is proposed that would end after morning.
-- An invitation goes out half a session before it starts, or 2 seconds if that's less.
+- No session is proposed or accepted that would end after morning.
+- An invitation goes out half a session before it starts, or 2 seconds if that's less. A guest
+  ignores one that's further off, as it can be once the clock is set back.
 - A listener that's a quarter of a session off at a check-in saves nothing for that session. So a
   machine that's overloaded needs a longer `--session`, which can't be under 100ms.
 - A pipe rests for one session's length for each setback in a row: a session that was spoiled or

@@ -3,6 +3,7 @@ import ./evidence { Attempt, Session }
 import ./invitations { Invitation }
 import ./night { Night }
 import ./pipe_folder { PipeFolder }
+import ./plan { Plan }
 import ./town { End, Name }
 
 pub type Link {
@@ -30,8 +31,16 @@ pub fn links_of(tonight: Night, name: Name) -> List<Link> {
 
 pub fn Link.neighbor(self) -> Name { @folder.pipe.listener_at(@end.other()) }
 
+// It ends by morning, and it starts at most a notice after a time that the clock has already shown.
+pub spec fn is_timely(session: Session, plan: Plan) -> Bool {
+  session.starts + plan.session_length <= plan.morning
+    and any Clock.now returned now { session.starts <= now + plan.notice() }
+}
+
 // Returns the invitation that this end would send now, or none if it shouldn't send one.
 pub fn Link.wish(edit self, tonight: Night) -> Invitation? {
+  claim if succeeds and result is some(wish) { is_timely(wish.session, tonight.plan) }
+
   if @is_settled { return none }
 
   // A neighbor saves its recording before it posts its card. So the card is read first, and if it's
@@ -68,8 +77,21 @@ pub fn Link.note_session(edit self) { (@last_try, @lapses) = (Clock.monotonic(),
 
 pub fn Link.note_lapse(edit self) { (@last_try, @lapses) = (Clock.monotonic(), @lapses + 1) }
 
-// Returns the neighbor's invitations that haven't lapsed.
-pub fn Link.offers(self) -> List<Invitation> {
+// Returns the neighbor's invitations that are still open.
+pub fn Link.offers(self, plan: Plan) -> List<Invitation> {
+  claim if succeeds {
+    every offer in result { is_timely(offer.session, plan) }
+  }
+
   if @is_settled { return [] }
-  @folder.invitations_from(@end.other()).filter(offer => Clock.now() < offer.session.starts)
+  posted = @folder.invitations_from(@end.other())
+  now = Clock.now()
+  posted.filter(offer => is_open(offer, plan, now))
+}
+
+// An invitation is further off than its notice if the clock has been set back since it went out.
+// A restarted listener wouldn't sit out long enough for that one.
+fn is_open(offer: Invitation, plan: Plan, now: Moment) -> Bool {
+  starts = offer.session.starts
+  now < starts <= now + plan.notice() and plan.has_time_for(starts)
 }

@@ -60,6 +60,9 @@ pub fn run(take tonight: Night, name: Name) {
   claim before Night.post_card(_, posted) { posted == name and has_sat_out(old tonight.plan, name) }
   claim before Diary.book(_, _) { Night.post_card returned _ }
 
+  // No session that it promises ends after morning, or after the sit-out of a later run would.
+  claim before Diary.book(_, session) { link.is_timely(session, old tonight.plan) }
+
   links = link.links_of(tonight, name)
   if links.is_empty() { fail NotOnMap { name } }
   _duty = tonight.go_on_duty(name)
@@ -95,6 +98,8 @@ fn Listener.has_work(self) -> Bool {
 fn Listener.take_turn(edit self) {
   var wishes = List<Invitation>()
   for edit own in @links {
+    invariant every wish in wishes { link.is_timely(wish.session, @tonight.plan) }
+
     if own.wish(@tonight) is some(wish) and @diary.has_room_for(wish.session) { wishes.push(wish) }
   }
 
@@ -112,7 +117,20 @@ fn Listener.take_turn(edit self) {
   }
 }
 
-fn Listener.offers(self) -> List<Invitation> { @links.flat_map(own => own.offers()) }
+fn Listener.offers(self) -> List<Invitation> {
+  claim if succeeds {
+    every offer in result { link.is_timely(offer.session, @tonight.plan) }
+  }
+
+  var offers = List<Invitation>()
+  for own in @links {
+    invariant every offer in offers { link.is_timely(offer.session, @tonight.plan) }
+
+    offers.append(own.offers(@tonight.plan))
+  }
+
+  offers
+}
 
 fn Listener.pause(self) { _ = tasks.sleep(@tonight.plan.poll_interval()) }
 

@@ -45,6 +45,14 @@ test "a leak that was heard once by morning isn't suspect" {
   })
 }
 
+test "a session is held only if its notice and all of its length fit before morning" {
+  (night, session_count) = each((1100ms, 0), (1490ms, 0), (1600ms, 1), (2900ms, 1), (3300ms, 2))
+  with_night("ab,a,b,0,40,5,0,0", night, () => {
+    expect_all_to_finish(start_listeners(["a", "b"]))
+    expect sessions().size == session_count
+  })
+}
+
 test "a listener has to be on the map, and can't run twice" {
   with_night(triangle, 1m, () => {
     expect run_command("listen night z")

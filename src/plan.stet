@@ -14,7 +14,11 @@ pub data Plan { pipes: Pipes, morning: Moment, session_length: time.Milliseconds
 pub Plan is Json { is_saved = true }
 
 // How long before its session an invitation goes out. It lapses when the session would start.
-pub fn Plan.notice(self) -> Duration { min(@session_length / 2, 2s) }
+pub fn Plan.notice(self) -> Duration {
+  claim result == if @session_length < 4s { @session_length / 2 } else { 2s }
+
+  min(@session_length / 2, 2s)
+}
 
 // How often a listener looks at its neighbors' files. It polls, because Linux doesn't announce that
 // a lock was released, and gives a user too few inotify instances for a town's listeners.

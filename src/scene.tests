@@ -23,7 +23,9 @@ pub fn with_map(rows: Str, scene: fn()) {
 pub fn with_night(rows: Str, length: Duration, scene: fn()) {
   with_map(rows, () => {
     expect run_command("plan map.csv night --night {length}").exit_code == 0
+    morning = Clock.now() + length
     scene()
+    expect sessions().all(session => session.starts + 1s <= morning)
     expect_no_overlap(town.parse_map(header + rows))
   })
 }
