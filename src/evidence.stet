@@ -27,6 +27,11 @@ pub fn judge(pipe: Name, number: Int, from: Recording?, to: Recording?) -> Attem
       and first.session.pipe == pipe
       and first.session.number == number)
 
+  // It comes from comparing one end's recording with the other's.
+  claim if result.finding is some(finding) and from is some(first) and to is some(second) {
+    finding == sound.correlate(first.samples, second.samples)
+  }
+
   (some(first), some(second)) = (from, to) else return Attempt { number, finding: none }
   if not (first.is_of(pipe, number, :from) and second.is_of(pipe, number, :to))
       or first.session.starts != second.session.starts {
@@ -63,11 +68,29 @@ spec fn confirms(one: Attempt, other: Attempt) -> Bool {
     and -2 <= a.place - b.place <= 2
 }
 
+spec fn was_heard(sighting: Sighting, attempts: [Attempt]) -> Bool {
+  any attempt in attempts {
+    attempt.number == sighting.session
+      and attempt.finding is some(:leak(leak))
+      and leak == sighting.leak
+  }
+}
+
 pub fn standing(attempts: [Attempt]) -> Standing {
   // A pipe is suspect when, and only when, two separate sessions heard a leak at the same place.
   claim (result is :suspect(_, _)) == any one in attempts {
     any other in attempts { confirms(one, other) }
   }
+
+  // The two sightings that it gives are what two such sessions heard.
+  claim if result is :suspect(first, second) {
+    was_heard(first, attempts)
+      and was_heard(second, attempts)
+      and first.session != second.session
+      and -2 <= first.leak.place - second.leak.place <= 2
+  }
+
+  claim if result is :unconfirmed(latest) { was_heard(latest, attempts) }
 
   // A pipe is unheard when, and only when, every session was broken off or spoiled.
   claim (result is :unheard)
@@ -81,6 +104,11 @@ pub fn standing(attempts: [Attempt]) -> Standing {
 
   claim if result is :clear and (any attempt in attempts { attempt.finding is some(:leak(_)) }) {
     attempts.count(attempt => attempt.finding is some(:quiet)) >= 2
+  }
+
+  // That's also all that it takes, unless the pipe is suspect.
+  claim if result is :unconfirmed(_) {
+    attempts.count(attempt => attempt.finding is some(:quiet)) < 2
   }
 
   for one in attempts {

@@ -58,3 +58,10 @@ test "a session that's listed twice doesn't agree with itself" {
   attempt = Attempt { number: 1, finding: leak(40) }
   expect standing([attempt, attempt]) is :unconfirmed(_)
 }
+
+test "the sightings given are the two that agree, and not those on either side of them" {
+  expect standing_after([leak(10), leak(40), leak(70), leak(38), leak(99)]) == :suspect(
+    Sighting { session: 2, leak: Leak { place: 40, strength: 50 } },
+    Sighting { session: 4, leak: Leak { place: 38, strength: 50 } },
+  )
+}
