@@ -68,6 +68,12 @@ spec fn confirms(one: Attempt, other: Attempt) -> Bool {
     and -2 <= a.place - b.place <= 2
 }
 
+pub spec fn two_agree(attempts: [Attempt]) -> Bool {
+  any one in attempts {
+    any other in attempts { confirms(one, other) }
+  }
+}
+
 spec fn was_heard(sighting: Sighting, attempts: [Attempt]) -> Bool {
   any attempt in attempts {
     attempt.number == sighting.session
@@ -78,9 +84,7 @@ spec fn was_heard(sighting: Sighting, attempts: [Attempt]) -> Bool {
 
 pub fn standing(attempts: [Attempt]) -> Standing {
   // A pipe is suspect when, and only when, two separate sessions heard a leak at the same place.
-  claim (result is :suspect(_, _)) == any one in attempts {
-    any other in attempts { confirms(one, other) }
-  }
+  claim (result is :suspect(_, _)) == two_agree(attempts)
 
   // The two sightings that it gives are what two such sessions heard.
   claim if result is :suspect(first, second) {

@@ -6,6 +6,7 @@ import system
 import ./crew
 import ./listener
 import ./night { Night }
+import ./pipe_folder { PipeFolder }
 import ./plan { Plan, SessionLength }
 import ./report
 import ./town { Name }
@@ -42,6 +43,22 @@ fn plan_night(map: Path, folder: Path, options: PlanOptions) {
 }
 
 fn print_report(tonight: Night) {
+  // The report is of the plan's pipes, each with the sessions that were found in its own folder.
+  claim before report.write(histories) {
+    histories.size == tonight.plan.pipes.size and every at, history in histories {
+      history.pipe == tonight.plan.pipes[at]
+        and any PipeFolder.attempts(folder) returned found {
+          folder.pipe == history.pipe and found == history.attempts
+        }
+    }
+  }
+
+  claim before io.write_stdout(printed) {
+    last report.write returned text and printed == text.bytes
+  }
+
+  claim if succeeds { io.write_stdout returned _ }
+
   histories = tonight.plan.pipes.map(pipe => {
     var folder = tonight.folder_of(pipe)
     report.History { pipe, attempts: folder.attempts() }

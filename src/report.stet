@@ -1,43 +1,119 @@
 // The morning's report.
 import unicode { Align }
 import ./evidence { Attempt, Sighting }
-import ./town { Pipe }
+import ./town { Name, Pipe }
 
 pub data History { pipe: Pipe, attempts: List<Attempt> }
 
-// A row of one of the tables. The highest rank comes first, and ties keep the map's order.
-data Row { rank: Int, cells: List<Text> }
+table Heading | title: Str {
+  suspect     | "Suspect, strongest first"
+  unconfirmed | "Unconfirmed, strongest first"
+  unheard     | "Unheard, most overdue first"
+  clear       | "Clear"
+}
+
+// The highest rank comes first, and ties keep the map's order.
+data Row { pipe: Name, heading: Heading, rank: Int, details: List<Text> }
 
 pub fn write(histories: [History]) -> Text {
-  var suspect = List<Row>(), unconfirmed = List<Row>(), unheard = List<Row>(), clear = List<Row>()
-  for history in histories {
-    pipe = history.pipe
-    match evidence.standing(history.attempts) {
-      :suspect(first, second) => suspect.push(leak_row(pipe, [first, second]))
-      :unconfirmed(latest) => unconfirmed.push(leak_row(pipe, [latest]))
-      :unheard => unheard.push(unheard_row(history))
-      :clear => clear.push(Row { rank: 0, cells: [pipe.name] })
+  proved require has_no_repeats(histories)
+
+  // It's the four sections in order, each under its own heading.
+  claim result
+    == [
+      section(:suspect, rows_under(:suspect, histories)),
+      section(:unconfirmed, rows_under(:unconfirmed, histories)),
+      section(:unheard, rows_under(:unheard, histories)),
+      section(:clear, rows_under(:clear, histories)),
+    ].join("\n")
+
+  Heading.all.map(heading => section(heading, rows_under(heading, histories))).join("\n")
+}
+
+spec fn has_no_repeats(histories: [History]) -> Bool {
+  every later in 0..histories.size {
+    every earlier in 0..later { histories[earlier].pipe.name != histories[later].pipe.name }
+  }
+}
+
+// Where a pipe belongs, from its sessions alone.
+spec fn heading_for(attempts: [Attempt]) -> Heading {
+  quiet_count = attempts.count(attempt => attempt.finding is some(:quiet))
+  if evidence.two_agree(attempts) {
+    :suspect
+  } else if any attempt in attempts { attempt.finding is some(:leak(_)) } {
+    if quiet_count >= 2 { :clear } else { :unconfirmed }
+  } else {
+    if quiet_count >= 1 { :clear } else { :unheard }
+  }
+}
+
+fn rows_under(heading: Heading, histories: [History]) -> List<Row> {
+  proved require has_no_repeats(histories)
+
+  // Each pipe is listed once under the heading where it belongs, and under no other.
+  claim every history in histories {
+    result.count(row => row.pipe == history.pipe.name)
+      == if heading_for(history.attempts) == heading { 1 } else { 0 }
+  }
+
+  // Nothing else is listed.
+  claim every row in result {
+    any history in histories { history.pipe.name == row.pipe }
+  }
+
+  // No pipe is called clear unless a session heard it, and it was quiet.
+  claim every history in histories {
+    if heading is :clear and any row in result { row.pipe == history.pipe.name } {
+      any attempt in history.attempts { attempt.finding is some(:quiet) }
     }
   }
 
-  sections = [
-    section("Suspect, strongest first", suspect),
-    section("Unconfirmed, strongest first", unconfirmed),
-    section("Unheard, most overdue first", unheard),
-    section("Clear", clear),
-  ]
+  claim every at in 1..result.size { result[at - 1].rank >= result[at].rank }
 
-  sections.join("\n")
+  var rows = List<Row>()
+  for at, history in histories {
+    invariant every each_at in 0..histories.size {
+      rows.count(row => row.pipe == histories[each_at].pipe.name)
+        == if each_at < at and heading_for(histories[each_at].attempts) == heading { 1 } else { 0 }
+    }
+
+    row = row_for(history)
+    if row.heading == heading { rows.push(row) }
+  }
+
+  rows.sorted_by(row => -row.rank)
 }
 
-fn leak_row(pipe: Pipe, sightings: [Sighting]) -> Row {
+fn row_for(history: History) -> Row {
+  claim result.pipe == history.pipe.name and result.heading == heading_for(history.attempts)
+
+  // A leak ranks by its strength, and an unheard pipe by how overdue it is.
+  claim result.rank == match evidence.standing(history.attempts) {
+    :suspect(first, second) => (first.leak.strength + second.leak.strength) / 2
+    :unconfirmed(latest) => latest.leak.strength
+    :unheard => history.pipe.days_overdue
+    :clear => 0
+  }
+
+  pipe = history.pipe
+  match evidence.standing(history.attempts) {
+    :suspect(first, second) => leak_row(pipe, :suspect, [first, second])
+    :unconfirmed(latest) => leak_row(pipe, :unconfirmed, [latest])
+    :unheard => unheard_row(history)
+    :clear => Row { pipe: pipe.name, heading: :clear, rank: 0, details: [] }
+  }
+}
+
+fn leak_row(pipe: Pipe, heading: Heading, sightings: [Sighting]) -> Row {
   strength = sightings.sum(sighting => sighting.leak.strength) / sightings.size
   place = sightings.sum(sighting => Int(sighting.leak.place)) / sightings.size
   numbers = sightings.map(sighting => "{sighting.session}").join(" and ")
   Row {
+    pipe: pipe.name,
+    heading,
     rank: strength,
-    cells: [
-      pipe.name,
+    details: [
       "strength {strength}",
       "{place}% of the way from {pipe.from} to {pipe.to}",
       if sightings.size == 1 { "session {numbers}" } else { "sessions {numbers}" },
@@ -47,8 +123,8 @@ fn leak_row(pipe: Pipe, sightings: [Sighting]) -> Row {
 
 fn unheard_row(history: History) -> Row {
   days = history.pipe.days_overdue
-  overdue = "{days.with_noun("day", "days")} overdue"
-  Row { rank: days, cells: [history.pipe.name, overdue, why_unheard(history.attempts)] }
+  details: List<Text> = ["{days.with_noun("day", "days")} overdue", why_unheard(history.attempts)]
+  Row { pipe: history.pipe.name, heading: :unheard, rank: days, details }
 }
 
 fn why_unheard(attempts: [Attempt]) -> Text {
@@ -66,8 +142,8 @@ fn why_unheard(attempts: [Attempt]) -> Text {
   if reasons.is_empty() { "no session was held" } else { reasons.join(", ") }
 }
 
-fn section(title: Str, rows: [Row]) -> Text {
-  if rows.is_empty() { return "{title}: none\n" }
-  table_text = unicode.format_table(rows.sorted_by(row => -row.rank).map(row => row.cells), [])
-  "{title}:\n" + table_text.lines().map(line => "  {line}\n").join("")
+fn section(heading: Heading, rows: [Row]) -> Text {
+  if rows.is_empty() { return "{heading.title}: none\n" }
+  table_text = unicode.format_table(rows.map(row => [Text(row.pipe)] + row.details), [])
+  "{heading.title}:\n" + table_text.lines().map(line => "  {line}\n").join("")
 }

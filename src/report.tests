@@ -57,3 +57,60 @@ test "every pipe is listed once" (nights: List<List<Heard>>) {
   words = write(histories).words().map(word => Text(word))
   for listed in histories { expect words.count(word => word == listed.pipe.name) == 1 }
 }
+
+// A plain model of a pipe's line: the first word of its heading, its rank, and what follows its
+// name.
+fn expected_line(heard: [Heard], days_overdue: Int) -> (Text, Int, Text) {
+  for first, one in heard {
+    for second in first + 1..heard.size {
+      if one is :near | :far and heard[second] == one {
+        (place, strength) = if one is :near { (10, 50) } else { (90, 70) }
+        leak_words = "strength {strength} {place}% of the way from mill to inn"
+        return ("Suspect", strength, "{leak_words} sessions {first + 1} and {second + 1}")
+      }
+    }
+  }
+
+  quiet_count = heard.count(each_one => each_one is :quiet)
+  match heard.find_last_where(each_one => each_one is :near | :far) {
+    some(at) if quiet_count < 2 => {
+      strength = if heard[at] is :near { 50 } else { 70 }
+      ("Unconfirmed", strength, "mill to inn session {at + 1}")
+    }
+    none if quiet_count == 0 => ("Unheard", days_overdue, "{days_overdue} day")
+    else => ("Clear", 0, "")
+  }
+}
+
+type FewDays = Int where 0 <= it <= 2  // So that pipes often tie.
+type FewHeard = List<Heard> where it.size <= 5
+
+test "the text has each pipe under its heading, by rank and then in the map's order" (
+  pipes: List<(FewHeard, FewDays)>,
+) {
+  // The names count down, so that sorting by name would show.
+  names = List.filled_by(pipes.size, at => "pipe{pipes.size - at}")
+  sections = write(List.filled_by(pipes.size, at => {
+    history(names[at], pipes[at].1, pipes[at].0.map(heard => heard.finding))
+  }))
+    .split_text("\n\n")
+    .map(part => Text(part))
+
+  model = pipes.map(((heard, days)) => expected_line(heard, days))
+  expect sections.size == 4
+  for index, title in ["Suspect", "Unconfirmed", "Unheard", "Clear"] {
+    var expected = List<Int>()
+    for rank in [70, 50, 2, 1, 0] {
+      for at, line in model {
+        if line.0 == title and line.1 == rank { expected.push(at) }
+      }
+    }
+
+    lines = sections[index].lines()
+    expect lines[0].starts_with(title) and lines.size == 1 + expected.size
+    for position, at in expected {
+      words = lines[1 + position].words().list()
+      expect words[0] == names[at] and words[1..].join(" ").contains(model[at].2)
+    }
+  }
+}

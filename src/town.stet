@@ -48,6 +48,10 @@ pub fn Pipe.listener_at(self, end: End) -> Name {
 pub type Pipes = List<Pipe> where repeated_name(it) is none, "two pipes have the same name"
 
 fn repeated_name(pipes: [Pipe]) -> Text? {
+  claim (result is none) == every later in 0..pipes.size {
+    every earlier in 0..later { pipes[earlier].name != pipes[later].name }
+  }
+
   var seen = Set<Text>()
   for pipe in pipes {
     if not seen.add(pipe.name) { return pipe.name }
