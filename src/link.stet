@@ -83,6 +83,23 @@ pub fn Link.offers(self, plan: Plan) -> List<Invitation> {
     every offer in result { is_timely(offer.session, plan) }
   }
 
+  // Unless the pipe is settled, it leaves out none that a neighbor with the same clock could send.
+  claim if succeeds and not @is_settled {
+    any PipeFolder.invitations_from(folder, host) returned posted {
+      folder.pipe == @folder.pipe
+        and host != @end
+        and any Clock.now returned now {
+          every offer in posted {
+            starts = offer.session.starts
+            if now < starts <= now + plan.notice()
+                and starts + plan.session_length <= plan.morning {
+              result.has(offer)
+            }
+          }
+        }
+    }
+  }
+
   if @is_settled { return [] }
   posted = @folder.invitations_from(@end.other())
   now = Clock.now()

@@ -63,6 +63,12 @@ pub fn run(take tonight: Night, name: Name) {
   // No session that it promises ends after morning, or after the sit-out of a later run would.
   claim before Diary.book(_, session) { link.is_timely(session, old tonight.plan) }
 
+  // All of its negotiating is done in turns, which have claims of their own.
+  claim never uses PipeFolder.invite except [Listener.take_turn]
+  claim never uses PipeFolder.accept except [Listener.take_turn]
+  claim never uses PipeFolder.withdraw except [Listener.take_turn]
+  claim never uses Listener.pause except [Listener.take_turn]
+
   links = link.links_of(tonight, name)
   if links.is_empty() { fail NotOnMap { name } }
   _duty = tonight.go_on_duty(name)
@@ -96,6 +102,46 @@ fn Listener.has_work(self) -> Bool {
 }
 
 fn Listener.take_turn(edit self) {
+  // It picks from the offers that it has just read, and reads them again after every pause.
+  claim before invitations.pick(_, offers) {
+    (last Listener.offers returned seen and seen == offers)
+      and after Listener.pause returned _ { Listener.offers called }
+  }
+
+  // It accepts only the offer that was picked, and invites only if its own beat every offer.
+  claim before PipeFolder.accept(_, offer) {
+    last invitations.pick returned picked and picked == offer
+  }
+
+  claim before PipeFolder.invite(_, sent) {
+    not PipeFolder.invite called and last invitations.pick(own, _) returned none and own == sent
+  }
+
+  // It pauses only if there's nothing to pick over what it has out, or no room for what was picked.
+  claim before Listener.pause(_) {
+    (after Listener.pause returned _ { invitations.pick called })
+      and (last Diary.book returned false or is_right_to_wait())
+  }
+
+  // It keeps its invitation out until a better one is picked, the guest is taken, or it lapses.
+  claim before PipeFolder.withdraw(_, sent) {
+    (last invitations.pick(own, _) returned some(_) and own == sent)
+      or last Night.is_free returned false
+      or Link.note_lapse called
+  }
+
+  // Whenever an offer is picked, it tries to accept that, or takes its own invitation back.
+  claim if succeeds {
+    after invitations.pick returned some(_) {
+      PipeFolder.accept called or PipeFolder.withdraw called or Diary.book returned false
+    }
+  }
+
+  // No invitation is left out for the next turn, so a listener never has two out.
+  claim if succeeds {
+    after PipeFolder.invite(_, sent) returned _ { PipeFolder.withdraw(_, sent) returned _ }
+  }
+
   var wishes = List<Invitation>()
   for edit own in @links {
     invariant every wish in wishes { link.is_timely(wish.session, @tonight.plan) }
@@ -117,13 +163,35 @@ fn Listener.take_turn(edit self) {
   }
 }
 
+spec fn is_right_to_wait() -> Bool {
+  last invitations.pick(own, _) returned none and match own {
+    some(mine) => PipeFolder.invite(_, mine) returned _ and not PipeFolder.withdraw called
+    none => not PipeFolder.invite called
+  }
+}
+
 fn Listener.offers(self) -> List<Invitation> {
   claim if succeeds {
     every offer in result { link.is_timely(offer.session, @tonight.plan) }
   }
 
+  // It overlooks none of its pipes.
+  claim if succeeds {
+    every own in @links {
+      any Link.offers(asked, _) returned found {
+        asked.row == own.row and every offer in found { result.has(offer) }
+      }
+    }
+  }
+
   var offers = List<Invitation>()
-  for own in @links {
+  for at, own in @links {
+    invariant every done in @links[..at] {
+      any Link.offers(asked, _) returned found {
+        asked.row == done.row and every offer in found { offers.has(offer) }
+      }
+    }
+
     invariant every offer in offers { link.is_timely(offer.session, @tonight.plan) }
 
     offers.append(own.offers(@tonight.plan))
