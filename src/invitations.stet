@@ -2,7 +2,7 @@
 // same order, however much each knows. That shared order is what breaks a circle.
 import json { Json }
 import ./evidence { Session }
-import ./town { End }
+import ./town { End, Name, Pipe }
 
 pub data Invitation {
   session: Session,
@@ -108,4 +108,43 @@ pub proof fn the_best_invitation_is_taken(
 
   claim pick(top, hosts_offers) is none
   claim pick(guests_own, guests_offers) == top
+}
+
+// It names a pipe on the map, with that pipe's rank, and the end of it where this listener is.
+pub spec fn is_sent_by(invitation: Invitation, name: Name, pipes: [Pipe]) -> Bool {
+  pipes.get(invitation.row) is some(pipe)
+    and pipe.listener_at(invitation.host) == name
+    and pipe.name == invitation.session.pipe
+    and pipe.days_overdue == invitation.days_overdue
+}
+
+// What `listener.run` proves of any listeners: `hosts[i]` has just `sent[i]` out.
+spec fn are_out(sent: [Invitation], hosts: [Name], pipes: [Pipe]) -> Bool {
+  hosts.size == sent.size
+    and (every at in 0..sent.size { is_sent_by(sent[at], hosts[at], pipes) })
+    and every later in 0..hosts.size {
+      every earlier in 0..later { hosts[earlier] != hosts[later] }
+    }
+}
+
+// Real listeners' invitations meet the circle's requirement, on any map.
+pub proof fn a_circle_of_listeners_never_waits(
+  pipes: [Pipe],
+  hosts: [Name],
+  sent: [Invitation],
+  offers: [List<Invitation>],
+) {
+  require are_out(sent, hosts, pipes), sent.size >= 2, offers.size == sent.size
+  require every at in 0..sent.size { offers[next(at, sent.size)].has(sent[at]) }
+
+  claim any at in 0..sent.size { pick(sent[at], offers[at]) is not none }
+
+  a_circle_never_waits(sent, offers)
+}
+
+// They never tie either, so there always is a best invitation of all.
+pub proof fn one_invitation_outranks_the_rest(pipes: [Pipe], hosts: [Name], sent: [Invitation]) {
+  require are_out(sent, hosts, pipes), not sent.is_empty()
+
+  claim best(sent) is some(top) and every other in sent { other == top or top.outranks(other) }
 }

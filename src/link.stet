@@ -15,8 +15,20 @@ pub type Link {
   lapses: Size = 0,                 // How many invitations have lapsed since its latest session.
 }
 
+// It's the end of a pipe on the map where this listener is, with that pipe's folder.
+pub spec fn Link.belongs_to(self, name: Name, plan: Plan) -> Bool {
+  plan.pipes.get(@row) is some(pipe) and pipe == @folder.pipe and pipe.listener_at(@end) == name
+}
+
 // Returns the pipes that end at this listener.
 pub fn links_of(tonight: Night, name: Name) -> List<Link> {
+  claim every own in result { own.belongs_to(name, tonight.plan) }
+  claim every row, pipe in tonight.plan.pipes {
+    if pipe.from == name or pipe.to == name {
+      any own in result { own.row == row }
+    }
+  }
+
   var links = List<Link>()
   for row, pipe in tonight.plan.pipes {
     for end in End.all {
@@ -40,6 +52,13 @@ pub spec fn is_timely(session: Session, plan: Plan) -> Bool {
 // Returns the invitation that this end would send now, or none if it shouldn't send one.
 pub fn Link.wish(edit self, tonight: Night) -> Invitation? {
   claim if succeeds and result is some(wish) { is_timely(wish.session, tonight.plan) }
+  claim @row == old @row and @end == old @end and @folder.pipe == old @folder.pipe
+  claim if succeeds and result is some(wish) {
+    wish.row == @row
+      and wish.host == @end
+      and wish.session.pipe == @folder.pipe.name
+      and wish.days_overdue == @folder.pipe.days_overdue
+  }
 
   if @is_settled { return none }
 

@@ -16,6 +16,7 @@ import ./sound
 import ./town { Name }
 
 type Listener { tonight: Night, name: Name, links: List<Link>, diary: Diary, card: HeldFile? }
+  claim every own in @links { own.belongs_to(@name, @tonight.plan) }
 
 pub data NotOnMap { name: Name }
 
@@ -55,6 +56,9 @@ pub fn run(take tonight: Night, name: Name) {
     last microphone.listen_through(starts, _) returned true and starts == recording.session.starts
   }
 
+  // It saves only its own end's recording, so a session's two recordings take two listeners.
+  claim before PipeFolder.save(folder, recording) { folder.pipe.listener_at(recording.end) == name }
+
   // It posts its card only once it's on duty and has sat out any earlier run. It promises nothing
   // until then, so a run that promised anything has left a card for the next one to find.
   claim before Night.post_card(_, posted) { posted == name and has_sat_out(old tonight.plan, name) }
@@ -62,6 +66,12 @@ pub fn run(take tonight: Night, name: Name) {
 
   // No session that it promises ends after morning, or after the sit-out of a later run would.
   claim before Diary.book(_, session) { link.is_timely(session, old tonight.plan) }
+
+  // Each invitation is from its own end of one of its pipes, and goes into that pipe's folder.
+  claim before PipeFolder.invite(folder, sent) {
+    invitations.is_sent_by(sent, name, old tonight.plan.pipes)
+      and folder.pipe.name == sent.session.pipe
+  }
 
   // All of its negotiating is done in turns, which have claims of their own.
   claim never uses PipeFolder.invite except [Listener.take_turn]
@@ -145,6 +155,7 @@ fn Listener.take_turn(edit self) {
   var wishes = List<Invitation>()
   for edit own in @links {
     invariant every wish in wishes { link.is_timely(wish.session, @tonight.plan) }
+    invariant every wish in wishes { invitations.is_sent_by(wish, @name, @tonight.plan.pipes) }
 
     if own.wish(@tonight) is some(wish) and @diary.has_room_for(wish.session) { wishes.push(wish) }
   }
