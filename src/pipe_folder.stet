@@ -19,6 +19,7 @@ pub type PipeFolder {
   // The sessions that have both of their recordings, which never change again.
   judged: Map<Int, Attempt> = Map(),
 }
+  claim every number, attempt in @judged { attempt.number == number }
 
 pub fn PipeFolder.new(path: Path, pipe: Pipe) -> PipeFolder { PipeFolder { path, pipe } }
 
@@ -91,6 +92,11 @@ pub fn PipeFolder.save(self, recording: Recording) {
 
 // Returns every session that has begun, in order.
 pub fn PipeFolder.attempts(edit self) -> List<Attempt> {
+  // None is listed twice, or one quiet session could count as two.
+  claim if succeeds {
+    every at in 1..result.size { result[at - 1].number < result[at].number }
+  }
+
   names = Set.of(@list())
   numbers = Set.of(names.filter_map(name => session_number_in(name))).keys().sorted()
   numbers.map(number => {
@@ -119,6 +125,8 @@ fn PipeFolder.recording_name(self, number: Int, end: End) -> Text {
 }
 
 fn PipeFolder.judge(edit self, number: Int) -> Attempt {
+  claim if succeeds { result.number == number }
+
   if @judged.get(number) is some(known) { return known }
   (from, to) = (@read_recording(number, :from), @read_recording(number, :to))
   attempt = evidence.judge(@pipe.name, number, from, to)
