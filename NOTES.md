@@ -30,6 +30,7 @@ The brief leaves these open. Each has the answer that the program gives today.
 - A restarted listener first sits out an invitation's notice and one session. If no session would
   fit after that, it leaves at once.
 - Session times and morning are by the wall clock. Setting it loses the sessions under way.
+- Once a listener has found a pipe suspect or clear, a power cut doesn't undo that.
 - A damaged recording is reported on standard error, and its session doesn't count.
 - A suspect pipe's strength and place are the averages of the two sessions that agreed. Pipes that
   tie keep the map's order.

@@ -1,7 +1,9 @@
 // Listeners that die, freeze or lose their disk. `with_night` checks after each of these that no
 // listener was in two sessions at once.
 import sim
-import server/scenarios { becomes_true, move_clock, read_file, run_command, wait }
+import server/scenarios {
+  HostProcess, becomes_true, move_clock, power_loss, read_file, run_command, wait,
+}
 import ./scene { expect_all_to_finish, listed_as, sessions, start_listeners, with_night }
 
 with scenarios
@@ -54,8 +56,8 @@ test "a listener sits out a notice and a session, however soon after agreeing it
   with_night("ab,a,b,9,,,0,0\nac,a,c,0,,,0,0\nbd,b,d,0,,,0,0", 1m, () => {
     // One of these two is the first session's host, and the other its guest.
     ends = start_listeners(["a", "b"])
-    while sessions().is_empty() { wait(5ms) }
-    expect sessions()[0].starts - Clock.now() > 300ms
+    wait(150ms)
+    expect sessions() is [agreed] and agreed.starts - Clock.now() > 300ms
     others = start_listeners(["c", "d"])
     wait(each(0ms, 200ms, 450ms, 1200ms))
 
@@ -85,7 +87,16 @@ test "a clock that's set back costs one session, and doesn't stall anyone" {
 
 const triangle = "ab,a,b,0,40,5,0,0\nbc,b,c,0,,,0,0\nca,c,a,0,,,0,0"
 
-// Runs the triangle's listeners through the failures, and then starts again any that have gone.
+// Starts again any of these listeners that have gone, and waits for them all.
+fn finish_night(first: [HostProcess]) {
+  wait(2s)
+  running = first.filter(process => process.exit_code() is none)
+  gone = first.filter(process => process.exit_code() is not none)
+  names = gone.map(process => process.words().last() else panic("a listener has a name"))
+  expect_all_to_finish(start_listeners(names.map(name => name[..])) + running)
+}
+
+// Runs the triangle's listeners through the failures.
 fn survive(faults: [sim.FaultKind]) {
   with_night(triangle, 48h, () => {
     first = simulate(only: faults, () => {
@@ -94,11 +105,7 @@ fn survive(faults: [sim.FaultKind]) {
       listeners
     })
 
-    wait(2s)
-    running = first.filter(process => process.exit_code() is none)
-    gone = first.filter(process => process.exit_code() is not none)
-    names = gone.map(process => process.words().last() else panic("a listener has a name"))
-    expect_all_to_finish(start_listeners(names.map(name => name[..])) + running)
+    finish_night(first)
     expect listed_as("Suspect") == ["ab"] and listed_as("Clear") == ["bc", "ca"]
   })
 }
@@ -113,4 +120,17 @@ test "whenever the power fails, the night can be finished" {
 
 test "when the disk fails or is slow, the night can be finished" {
   survive([:error, :disk_full, :cut_short, :slow])
+}
+
+// This is short enough for every single fault to be tried, which isn't so of the triangle.
+test "whatever fails around a pipe's last recording, the finished night keeps it" {
+  with_night("ab,a,b,0,,,0,0", 48h, () => {
+    first = start_listeners(["a", "b"])
+    wait_for_first_session()
+    wait(850ms)
+    simulate(() => wait(300ms))
+    finish_night(first)
+    power_loss()
+    expect listed_as("Clear") == ["ab"]
+  })
 }

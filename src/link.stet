@@ -60,6 +60,13 @@ pub fn Link.wish(edit self, tonight: Night) -> Invitation? {
       and wish.days_overdue == @folder.pipe.days_overdue
   }
 
+  // It gives up on a pipe only if that's suspect or clear, by recordings that outlast a power cut.
+  claim if @is_settled and not old @is_settled {
+    PipeFolder.sync returned _
+      and last evidence.standing returned standing
+      and standing is :suspect(_, _) | :clear
+  }
+
   if @is_settled { return none }
 
   // A neighbor saves its recording before it posts its card. So the card is read first, and if it's
@@ -67,10 +74,14 @@ pub fn Link.wish(edit self, tonight: Night) -> Invitation? {
   is_neighbor_free = tonight.is_free(@neighbor())
   attempts = @folder.attempts()
   standing = evidence.standing(attempts)
-  @is_settled = not standing.needs_listening()
+  if not standing.needs_listening() {
+    @folder.sync()
+    @is_settled = true
+    return none
+  }
 
   starts = Clock.now() + tonight.plan.notice()
-  if @is_settled or not is_neighbor_free or not tonight.plan.has_time_for(starts) { return none }
+  if not is_neighbor_free or not tonight.plan.has_time_for(starts) { return none }
   if @is_resting(attempts, tonight.plan.session_length) { return none }
 
   number = (attempts.last()?.number else 0) + 1

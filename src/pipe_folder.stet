@@ -90,6 +90,9 @@ pub fn PipeFolder.save(self, recording: Recording) {
   io.save("{@path}/{name}", json.encode(recording))
 }
 
+// A listener that died in `save` may have left a recording that can be read, but isn't durable.
+pub fn PipeFolder.sync(self) { io.sync(@path) }
+
 // Returns every session that has begun, in order.
 pub fn PipeFolder.attempts(edit self) -> List<Attempt> {
   // None is listed twice, or one quiet session could count as two.
