@@ -32,6 +32,7 @@ The brief leaves these open. Each has the answer that the program gives today.
 - Session times and morning are by the wall clock. Setting it loses the sessions under way.
 - Once a listener has found a pipe suspect or clear, a power cut doesn't undo that.
 - A damaged recording is reported on standard error, and its session doesn't count.
+- An invitation that can't be decoded, or names the wrong pipe or end, is ignored and lapses.
 - A suspect pipe's strength and place are the averages of the two sessions that agreed. Pipes that
   tie keep the map's order.
 - Two taps that happen to run at the same place make a sound pipe suspect, as they would in a street.

@@ -110,35 +110,43 @@ pub fn Link.note_lapse(edit self) { (@last_try, @lapses) = (Clock.monotonic(), @
 // Returns the neighbor's invitations that are still open.
 pub fn Link.offers(self, plan: Plan) -> List<Invitation> {
   claim if succeeds {
-    every offer in result { is_timely(offer.session, plan) }
+    every offer in result { is_timely(offer.session, plan) and @is_from_neighbor(offer) }
   }
 
   // Unless the pipe is settled, it leaves out none that a neighbor with the same clock could send.
   claim if succeeds and not @is_settled {
-    any PipeFolder.invitations_from(folder, host) returned posted {
-      folder.pipe == @folder.pipe
-        and host != @end
-        and any Clock.now returned now {
-          every offer in posted {
-            starts = offer.session.starts
-            if now < starts <= now + plan.notice()
-                and starts + plan.session_length <= plan.morning {
-              result.has(offer)
-            }
-          }
+    (last PipeFolder.invitations_from(folder, host) returned posted)
+      and (last Clock.now returned now)
+      and folder.pipe == @folder.pipe
+      and host != @end
+      and every offer in posted {
+        starts = offer.session.starts
+        if @is_from_neighbor(offer)
+            and now < starts <= now + plan.notice()
+            and starts + plan.session_length <= plan.morning {
+          result.has(offer)
         }
-    }
+      }
   }
 
   if @is_settled { return [] }
   posted = @folder.invitations_from(@end.other())
   now = Clock.now()
-  posted.filter(offer => is_open(offer, plan, now))
+  posted.filter(offer => @is_open(offer, plan, now))
 }
 
-// An invitation is further off than its notice if the clock has been set back since it went out.
-// A restarted listener wouldn't sit out long enough for that one.
-fn is_open(offer: Invitation, plan: Plan, now: Moment) -> Bool {
+spec fn Link.is_from_neighbor(self, offer: Invitation) -> Bool {
+  offer.row == @row and offer.session.pipe == @folder.pipe.name and offer.host != @end
+}
+
+fn Link.is_open(self, offer: Invitation, plan: Plan, now: Moment) -> Bool {
+  // Only a damaged invitation names another pipe or end than the one whose file it's in.
+  if (offer.row, offer.host) != (@row, @end.other()) or offer.session.pipe != @folder.pipe.name {
+    return false
+  }
+
+  // An invitation is further off than its notice if the clock has been set back since it went out.
+  // A restarted listener wouldn't sit out long enough for that one.
   starts = offer.session.starts
   now < starts <= now + plan.notice() and plan.has_time_for(starts)
 }

@@ -1,6 +1,8 @@
 import clock { FakeClock }
+import json
 import sim
 import system { FakeDisk }
+import ./held_file
 import ./night
 import ./town { Pipe }
 
@@ -42,4 +44,19 @@ test "neither end will have a session that ends after morning" {
 
   _held = own.folder.invite(from_inn(Clock.now() + 500ms))
   expect own.offers(tonight.plan).is_empty() != fits
+}
+
+test "a damaged invitation is ignored, and doesn't hide a sound one" {
+  (tonight, own) = new_night(1h)
+  sound = from_inn(Clock.now() + 500ms)
+  damaged = each(
+    json.encode(Invitation { ..sound, row: 7 }),
+    json.encode(Invitation { ..sound, host: :from }),
+    json.encode(Invitation { ..sound, session: Session { ..sound.session, pipe: "low" } }),
+    Text(json.encode(sound).first_bytes(40)),
+  )
+
+  _damaged = held_file.post("night/pipes/high", "1.inn.0.invitation", damaged)
+  _sound = own.folder.invite(sound)
+  expect own.offers(tonight.plan) == [sound]
 }

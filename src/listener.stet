@@ -57,7 +57,9 @@ pub fn run(take tonight: Night, name: Name) {
   }
 
   // It saves only its own end's recording, so a session's two recordings take two listeners.
-  claim before PipeFolder.save(folder, recording) { folder.pipe.listener_at(recording.end) == name }
+  claim before PipeFolder.save(folder, recording) {
+    folder.pipe.listener_at(recording.end) == name and folder.pipe.name == recording.session.pipe
+  }
 
   // It posts its card only once it's on duty and has sat out any earlier run. It promises nothing
   // until then, so a run that promised anything has left a card for the next one to find.
@@ -181,9 +183,17 @@ spec fn is_right_to_wait() -> Bool {
   }
 }
 
+spec fn is_on_map(offer: Invitation, plan: Plan) -> Bool {
+  plan.pipes.get(offer.row) is some(pipe) and pipe.name == offer.session.pipe
+}
+
 fn Listener.offers(self) -> List<Invitation> {
   claim if succeeds {
     every offer in result { link.is_timely(offer.session, @tonight.plan) }
+  }
+
+  claim if succeeds {
+    every offer in result { is_on_map(offer, @tonight.plan) }
   }
 
   // It overlooks none of its pipes.
@@ -204,6 +214,7 @@ fn Listener.offers(self) -> List<Invitation> {
     }
 
     invariant every offer in offers { link.is_timely(offer.session, @tonight.plan) }
+    invariant every offer in offers { is_on_map(offer, @tonight.plan) }
 
     offers.append(own.offers(@tonight.plan))
   }

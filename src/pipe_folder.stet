@@ -30,13 +30,14 @@ pub fn PipeFolder.invite(self, invitation: Invitation) -> HeldFile {
 }
 
 // Returns the invitations that this end has out, and clears away any that it left when it died.
+// One that's damaged is left to lapse.
 pub fn PipeFolder.invitations_from(self, host: End) -> List<Invitation> {
   var found = List<Invitation>()
   for name in @list() {
     [_, sender, _, "invitation"] = name.split('.').list() else continue
     if sender != @pipe.listener_at(host) { continue }
     match held_file.read("{@path}/{name}") {
-      some(message) => found.push(json.decode<Invitation>(message))
+      some(message) => found.push(json.decode<Invitation>(message) catch _ { continue })
       none => io.remove("{@path}/{name}", durable: false)
     }
   }
