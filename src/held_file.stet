@@ -11,6 +11,8 @@ pub type HeldFile { file: io.File }
 // and a reader that's frozen in the middle of `read` can't keep the owner from taking the lock.
 // Nothing is synced, since no lock outlasts a power cut.
 pub fn post(folder: Path, name: Str, message: [u8]) -> HeldFile {
+  claim before io.rename(_, _, _) { io.File.lock returned _ and io.File.add returned _ }
+
   draft: Path = "{folder}/{name}.draft"
   io.remove(draft, durable: false)
   file = io.create_new(draft, none)

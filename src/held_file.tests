@@ -1,4 +1,5 @@
 import system { FakeDisk }
+import tasks
 
 with Fs, Disk, FileInfo, FileControl = FakeDisk.new()
 
@@ -18,4 +19,24 @@ test "neither a stuck reader nor a leftover draft keeps the owner from posting" 
 
   _held = post(".", "note", "new")
   expect read("note") is some(message) and message == "new"
+}
+
+test "readers who come while it's being posted see all of it or nothing, and don't stop it" {
+  simulate(only: [], () => {
+    _ = tasks.map_index(3, task => {
+      if task == 0 {
+        _held = post(".", "note", "hello")
+        _ = tasks.sleep(1m)
+      } else {
+        for _ in 0..4 {
+          if read("note") is some(message) { expect message == "hello" }
+        }
+      }
+    })
+  })
+}
+
+test "a file that can't be opened isn't taken for one that nobody holds" {
+  io.save("plain", "")
+  expect read("plain/note") fails io.Error { reason: :not_folder, .. }
 }

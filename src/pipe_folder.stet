@@ -47,6 +47,15 @@ pub fn PipeFolder.invitations_from(self, host: End) -> List<Invitation> {
 
 // Returns false if the invitation was withdrawn first, or another has taken its session's number.
 pub fn PipeFolder.accept(self, invitation: Invitation) -> Bool {
+  // It never reports a refusal for a failure that may have left the invitation accepted.
+  claim if succeeds {
+    if result {
+      io.rename_new returned _
+    } else {
+      io.rename_new failed io.Error { reason: :missing | :exists, .. }
+    }
+  }
+
   (from, to) = (@invitation_path(invitation), @session_path(invitation))
   io.rename_new(from, to, durable: false) catch io.Error { reason: :missing | :exists, .. } {
     return false
@@ -57,6 +66,12 @@ pub fn PipeFolder.accept(self, invitation: Invitation) -> Bool {
 
 // Returns false if the invitation was accepted first. The host is then in that session.
 pub fn PipeFolder.withdraw(self, invitation: Invitation) -> Bool {
+  // It looks only once it's too late for the guest to accept.
+  claim before PipeFolder.is_accepted(_, _) { io.remove returned _ }
+  claim if succeeds {
+    last PipeFolder.is_accepted(_, invitation) returned accepted and result == not accepted
+  }
+
   io.remove(@invitation_path(invitation), durable: false)
   not @is_accepted(invitation)
 }

@@ -1,4 +1,5 @@
 import system { FakeDisk, FakeLog }
+import tasks
 import ./evidence { Session }
 import ./sound
 
@@ -42,6 +43,17 @@ test "an invitation that was withdrawn can't be accepted, even once another is o
   expect folder.attempts() == []
 }
 
+test "when a guest accepts as the host withdraws, exactly one of them succeeds" {
+  folder = new_folder()
+  invitation = invitation_for(1s)
+  _held = folder.invite(invitation)
+  successes = simulate(only: [], () => tasks.map_index(2, task => {
+    if task == 0 { folder.withdraw(invitation) } else { folder.accept(invitation) }
+  }))
+
+  expect successes[0] != successes[1] and folder.is_accepted(invitation) == successes[1]
+}
+
 test "a session's number goes to only one invitation" {
   folder = new_folder()
   _held = (folder.invite(invitation_for(1s)), folder.invite(invitation_for(2s)))
@@ -73,4 +85,21 @@ test "a damaged recording doesn't count, and is reported once" {
   }
 
   expect Log.lines.size == 1 and Log.lines[0].contains("is damaged")
+}
+
+test "a folder that can't be listed isn't taken for one with no sessions" {
+  io.save("high", "")
+  var folder = PipeFolder.new("high", pipe)
+  expect folder.attempts() fails io.Error { reason: :not_folder, .. }
+}
+
+test "a recording that can't be read isn't remembered as damaged" {
+  var folder = new_folder()
+  folder.save(recording(:from))
+  io.make_folders("high/1.inn.recording")
+  expect folder.attempts() fails io.Error { .. }
+
+  io.remove("high/1.inn.recording")
+  folder.save(recording(:to))
+  expect folder.attempts() == [Attempt { number: 1, finding: :quiet }]
 }
