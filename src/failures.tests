@@ -75,6 +75,16 @@ test "a listener sits out a notice and a session, however soon after agreeing it
   })
 }
 
+test "a restarted listener carries on if a session still fits after its sit-out" {
+  with_night("ab,a,b,0,,,0,0", 4500ms, () => {
+    first_life = start_listeners(["a"])[0]
+    wait(1s)
+    first_life.signal(:kill)
+    expect_all_to_finish(start_listeners(["a", "b"]))
+    expect listed_as("Clear") == ["ab"]
+  })
+}
+
 test "a clock that's set back costs one session, and doesn't stall anyone" {
   with_night("ab,a,b,0,,,0,0", 1m, () => {
     listeners = start_listeners(["a", "b"])

@@ -12,7 +12,7 @@ pub type Link {
   pub readonly end: End,
   pub readonly is_settled: Bool = false,
   last_try: MonotonicTime? = none,  // When its latest session ended, or invitation lapsed.
-  lapses: Size = 0,                 // How many invitations have lapsed since its latest session.
+  lapses: List<Int> = [],           // The session number in each of its invitations that lapsed.
 }
 
 // It's the end of a pipe on the map where this listener is, with that pipe's folder.
@@ -60,6 +60,11 @@ pub fn Link.wish(edit self, tonight: Night) -> Invitation? {
       and wish.days_overdue == @folder.pipe.days_overdue
   }
 
+  // It's marked suspicious when, and only when, the pipe has an unconfirmed leak.
+  claim if succeeds and result is some(wish) {
+    last evidence.standing returned standing and wish.is_suspicious == (standing is :unconfirmed(_))
+  }
+
   // It gives up on a pipe only if that's suspect or clear, by recordings that outlast a power cut.
   claim if @is_settled and not old @is_settled {
     PipeFolder.sync returned _
@@ -98,14 +103,18 @@ pub fn Link.wish(edit self, tonight: Night) -> Invitation? {
 // a few noisy streets or frozen neighbors could take turns at using up a listener's whole night.
 fn Link.is_resting(self, attempts: [Attempt], session_length: Duration) -> Bool {
   last_try = @last_try else return false
-  last_useful = attempts.find_last_where(attempt => not attempt.is_wasted()) else -1
-  wasted_in_a_row = attempts.size - 1 - last_useful
-  Clock.monotonic() < last_try + session_length * (wasted_in_a_row + @lapses)
+  last_useful = attempts.last_where(attempt => not attempt.is_wasted())?.number else 0
+  setbacks = attempts.count(attempt => attempt.number > last_useful)
+    + @lapses.count(number => number > last_useful)
+  Clock.monotonic() < last_try + session_length * setbacks
 }
 
-pub fn Link.note_session(edit self) { (@last_try, @lapses) = (Clock.monotonic(), 0) }
+pub fn Link.note_session(edit self) { @last_try = Clock.monotonic() }
 
-pub fn Link.note_lapse(edit self) { (@last_try, @lapses) = (Clock.monotonic(), @lapses + 1) }
+pub fn Link.note_lapse(edit self, session_number: Int) {
+  @last_try = Clock.monotonic()
+  @lapses.push(session_number)
+}
 
 // Returns the neighbor's invitations that are still open.
 pub fn Link.offers(self, plan: Plan) -> List<Invitation> {

@@ -2,8 +2,11 @@ import clock { FakeClock }
 import json
 import sim
 import system { FakeDisk }
+import tasks
+import ./evidence { Recording }
 import ./held_file
 import ./night
+import ./sound
 import ./town { Pipe }
 
 with Fs, Disk, FileInfo, FileControl = FakeDisk.new(), Clock = FakeClock.new()
@@ -48,15 +51,79 @@ test "neither end will have a session that ends after morning" {
 
 test "a damaged invitation is ignored, and doesn't hide a sound one" {
   (tonight, own) = new_night(1h)
-  sound = from_inn(Clock.now() + 500ms)
+  intact = from_inn(Clock.now() + 500ms)
   damaged = each(
-    json.encode(Invitation { ..sound, row: 7 }),
-    json.encode(Invitation { ..sound, host: :from }),
-    json.encode(Invitation { ..sound, session: Session { ..sound.session, pipe: "low" } }),
-    Text(json.encode(sound).first_bytes(40)),
+    json.encode(Invitation { ..intact, row: 7 }),
+    json.encode(Invitation { ..intact, host: :from }),
+    json.encode(Invitation { ..intact, session: Session { ..intact.session, pipe: "low" } }),
+    Text(json.encode(intact).first_bytes(40)),
   )
 
   _damaged = held_file.post("night/pipes/high", "1.inn.0.invitation", damaged)
-  _sound = own.folder.invite(sound)
-  expect own.offers(tonight.plan) == [sound]
+  _intact = own.folder.invite(intact)
+  expect own.offers(tonight.plan) == [intact]
+}
+
+type Event = spoiled | unfinished | leak | quiet | lapse
+
+fn play(edit own: Link, events: [Event]) {
+  for event in events {
+    number = own.folder.attempts().size + 1
+    if event is :lapse {
+      own.note_lapse(number)
+      continue
+    }
+
+    heard = match event {
+      :spoiled => Pipe { ..pipe, traffic: 100 }
+      :leak => Pipe { ..pipe, leak_at: 40, leak_size: 5 }
+      :unfinished | :quiet | :lapse => pipe
+    }
+
+    session = Session { pipe: "high", number, starts: Clock.now() }
+    for end in End.all {
+      if event is :unfinished and end is :to { continue }
+      own.folder.save(Recording { session, end, samples: sound.make_up(heard, end, 1, 1) })
+    }
+
+    own.note_session()
+  }
+}
+
+fn seconds_of_rest(events: [Event]) -> Int {
+  (tonight, link) = new_night(1h)
+  var own = link
+  _card = tonight.post_card("inn")
+  play(edit own, events)
+  for seconds in 0..10 {
+    if own.wish(tonight) is not none { return seconds }
+    _ = tasks.sleep(990ms)
+    expect own.wish(tonight) is none
+    _ = tasks.sleep(10ms)
+  }
+
+  panic("it's still resting")
+}
+
+// A pipe rests for one session's length for each setback in a row.
+test seconds_of_rest {
+  []                              => 0
+  [:leak]                         => 0
+  [:spoiled]                      => 1
+  [:unfinished]                   => 1
+  [:lapse]                        => 1
+  [:spoiled, :unfinished, :lapse] => 3
+  [:spoiled, :lapse, :leak]       => 0
+  [:spoiled, :leak, :spoiled]     => 1
+  [:lapse, :leak, :lapse]         => 1
+  [:lapse, :lapse, :spoiled]      => 3
+}
+
+test "a pipe that's settled is neither wished for nor offered" {
+  (tonight, link) = new_night(1h)
+  var own = link
+  _card = tonight.post_card("inn")
+  play(edit own, each([Event.quiet], [:leak, :leak]))
+  _held = own.folder.invite(from_inn(Clock.now() + 500ms))
+  expect own.wish(tonight) is none and own.is_settled and own.offers(tonight.plan) == []
 }

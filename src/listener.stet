@@ -253,7 +253,10 @@ fn Listener.wait_for_answer(edit self, invitation: Invitation) {
   guest = copy @link_for(invitation).neighbor()
   deadline = Clock.monotonic() + @tonight.plan.notice()
   while @tonight.is_free(guest) and invitations.pick(invitation, @offers()) is none {
-    if Clock.monotonic() >= deadline { return @link_for(invitation).note_lapse() }
+    if Clock.monotonic() >= deadline {
+      return @link_for(invitation).note_lapse(invitation.session.number)
+    }
+
     @pause()
   }
 }

@@ -1,6 +1,8 @@
 // Each listener here is a process of its own, on one simulated disk.
-import server/scenarios { CommandResult, run_command, wait }
-import ./scene { expect_all_to_finish, listed_as, sessions, start_listeners, with_night }
+import server/scenarios { CommandResult, move_clock, run_command, wait }
+import ./scene {
+  expect_all_to_finish, files_ending_in, listed_as, sessions, start_listeners, with_night,
+}
 
 with scenarios
 
@@ -28,6 +30,38 @@ test "overdue pipes come first, and a suspicious one is repeated before the rest
     wait(1s)
     expect_all_to_finish(start_listeners(["hub"]) + spokes)
     expect sessions().map(session => session.pipe) == ["old", "leaky", "leaky", "middle", "new"]
+  })
+}
+
+test "a suspicious pipe is repeated even before one that's far more overdue" {
+  with_night("leaky,hub,a,0,40,5,0,0\nold,hub,b,90,,,0,0", 1m, () => {
+    first = start_listeners(["hub", "a"])
+    wait(1s)
+    expect_all_to_finish(start_listeners(["b"]) + first)
+    expect sessions().map(session => session.pipe) == ["leaky", "leaky", "old"]
+  })
+}
+
+test "a listener waits for a missing neighbor until no session would fit, and no longer" {
+  with_night("ab,a,b,0,,,0,0", 8s, () => {
+    alone = start_listeners(["a"])[0]
+    wait(6400ms)
+    expect alone.exit_code() is none
+    expect alone.wait_for_exit(800ms) == 0
+  })
+}
+
+test "an unanswered invitation stands for its notice, even if the clock is set back" {
+  with_night("ab,a,b,0,,,0,0", 1m, () => {
+    guest = start_listeners(["b"])[0]
+    wait(1s)
+    guest.signal(:stop)
+    _ = start_listeners(["a"])
+    wait(450ms)
+    expect files_ending_in(".invitation").size == 1
+    if each(false, true) { move_clock(-1h) }
+    wait(250ms)
+    expect files_ending_in(".invitation").is_empty()
   })
 }
 

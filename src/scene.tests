@@ -46,7 +46,7 @@ pub fn listed_as(title: Str) -> List<Text> {
   section.lines()[1..].filter_map(line => line.words().first().map(word => Text(word)))
 }
 
-fn files_ending_in(suffix: Str) -> List<List<u8>> {
+pub fn files_ending_in(suffix: Str) -> List<List<u8>> {
   main_host().edit_disk(disk => {
     disk.files.filter_map((path, contents) => if path.ends_with(suffix) {
       copy contents
