@@ -87,6 +87,14 @@ test "a session is held only if its notice and all of its length fit before morn
   })
 }
 
+test "the longest names still fit in the names of files" {
+  (pipe, from, to) = ("p".repeat(200), "a".repeat(200), "b".repeat(200))
+  with_night("{pipe},{from},{to},0,,,0,0", 1m, () => {
+    expect_all_to_finish(start_listeners([from, to]))
+    expect listed_as("Clear") == [pipe]
+  })
+}
+
 test "a listener has to be on the map, and can't run twice" {
   with_night(triangle, 1m, () => {
     expect run_command("listen night z")

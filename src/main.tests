@@ -1,6 +1,10 @@
 // These tests run the real main on a simulated machine.
+import json
 import server/scenarios { CommandResult, read_file, run_command, wait, write_file }
+import ./evidence { Recording }
 import ./scene { listed_as, start_listeners, with_map, with_night }
+import ./sound
+import ./town { Pipe }
 
 with scenarios
 
@@ -82,6 +86,19 @@ test "a night that's run again after morning is reported at once, however long i
     began = Clock.now()
     expect run_command("run night") == CommandResult { stdout: first.stdout }
     expect Clock.now() - began < 1s and listed_as("Clear") == ["high"]
+  })
+}
+
+test "a night's seed chooses its readings" {
+  with_map("high,mill,inn,0,,,0,0", () => {
+    seed = each(1, 2)
+    _ = run_command("plan map.csv night --seed {seed}")
+    _ = run_command("run night")
+    saved = read_file("night/pipes/high/1.mill.recording") else panic("mill recorded nothing")
+    pipe = Pipe { name: "high", from: "mill", to: "inn", days_overdue: 0 }
+    samples = json.decode<Recording>(saved).samples
+    expect samples == sound.make_up(pipe, :from, seed, 1)
+    expect samples != sound.make_up(pipe, :from, seed + 1, 1)
   })
 }
 

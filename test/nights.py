@@ -47,6 +47,7 @@ def audit(pipes, session_ms):
     listed = read_report()
     assert sorted(listed["Suspect"]) == sorted(p.name for p in pipes if p.leak_at is not None), listed
     assert sorted(listed["Clear"]) == sorted(p.name for p in pipes if p.leak_at is None), listed
+    assert listed["Unconfirmed"] == listed["Unheard"] == [], listed
 
     starts_by_listener = defaultdict(list)
     total = unfinished = 0
