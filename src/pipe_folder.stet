@@ -118,6 +118,10 @@ pub fn PipeFolder.attempts(edit self) -> List<Attempt> {
 
   names = Set.of(@list())
   numbers = Set.of(names.filter_map(name => session_number_in(name))).keys().sorted()
+
+  // A set's keys all differ, so sorting leaves them strictly rising.
+  prove every at in 1..numbers.size { numbers[at - 1] < numbers[at] }
+
   numbers.map(number => {
     if End.all.all(end => names.has(@recording_name(number, end))) {
       @judge(number)
