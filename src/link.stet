@@ -14,15 +14,24 @@ pub type Link {
   last_try: MonotonicTime? = none,  // When its latest session ended, or invitation lapsed.
   lapses: List<Int> = [],           // The session number in each of its invitations that lapsed.
 }
+  claim every method except [wish] { @is_settled == old @is_settled }
 
 // It's the end of a pipe on the map where this listener is, with that pipe's folder.
 pub spec fn Link.belongs_to(self, name: Name, plan: Plan) -> Bool {
   plan.pipes.get(@row) is some(pipe) and pipe == @folder.pipe and pipe.listener_at(@end) == name
 }
 
+pub spec fn has_every_pipe(links: [Link], name: Name, plan: Plan) -> Bool {
+  every row, pipe in plan.pipes {
+    if pipe.from == name or pipe.to == name {
+      any own in links { own.row == row }
+    }
+  }
+}
+
 // Returns the pipes that end at this listener.
 pub fn links_of(tonight: Night, name: Name) -> List<Link> {
-  claim every own in result { own.belongs_to(name, tonight.plan) }
+  claim every own in result { own.belongs_to(name, tonight.plan) and not own.is_settled }
   claim every row, pipe in tonight.plan.pipes {
     if pipe.from == name or pipe.to == name {
       any own in result { own.row == row }
@@ -67,9 +76,9 @@ pub fn Link.wish(edit self, tonight: Night) -> Invitation? {
 
   // It gives up on a pipe only if that's suspect or clear, by recordings that outlast a power cut.
   claim if @is_settled and not old @is_settled {
-    PipeFolder.sync returned _
-      and last evidence.standing returned standing
-      and standing is :suspect(_, _) | :clear
+    (last PipeFolder.attempts(listed) returned found and listed.pipe == @folder.pipe)
+      and (last evidence.standing(found) returned standing and standing is :suspect(_, _) | :clear)
+      and (last PipeFolder.sync(synced) returned _ and synced.pipe == @folder.pipe)
   }
 
   if @is_settled { return none }

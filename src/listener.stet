@@ -17,6 +17,7 @@ import ./town { Name }
 
 type Listener { tonight: Night, name: Name, links: List<Link>, diary: Diary, card: HeldFile? }
   claim every own in @links { own.belongs_to(@name, @tonight.plan) }
+  claim link.has_every_pipe(@links, @name, @tonight.plan)
 
 pub data NotOnMap { name: Name }
 
@@ -47,6 +48,9 @@ pub fn run(take tonight: Night, name: Name) {
       or (last PipeFolder.accept(_, offer) returned true and offer.session.starts == starts)
   }
 
+  // It keeps one diary all night.
+  claim Diary.new.calls.size <= 1
+
   // Its diary and its microphone both take a session to be as long as the plan says.
   claim before Diary.new(length) { length == old tonight.plan.session_length }
   claim before microphone.listen_through(_, length) { length == old tonight.plan.session_length }
@@ -64,6 +68,7 @@ pub fn run(take tonight: Night, name: Name) {
   // It posts its card only once it's on duty and has sat out any earlier run. It promises nothing
   // until then, so a run that promised anything has left a card for the next one to find.
   claim before Night.post_card(_, posted) { posted == name and has_sat_out(old tonight.plan, name) }
+  claim before Night.has_card(_, _) { Night.go_on_duty returned _ }
   claim before Diary.book(_, _) { Night.post_card returned _ }
 
   // No session that it promises ends after morning, or after the sit-out of a later run would.
@@ -74,6 +79,8 @@ pub fn run(take tonight: Night, name: Name) {
     invitations.is_sent_by(sent, name, old tonight.plan.pipes)
       and folder.pipe.name == sent.session.pipe
   }
+
+  claim before PipeFolder.accept(folder, offer) { folder.pipe.name == offer.session.pipe }
 
   // All of its negotiating is done in turns, which have claims of their own.
   claim never uses PipeFolder.invite except [Listener.take_turn]
@@ -189,11 +196,9 @@ spec fn is_on_map(offer: Invitation, plan: Plan) -> Bool {
 
 fn Listener.offers(self) -> List<Invitation> {
   claim if succeeds {
-    every offer in result { link.is_timely(offer.session, @tonight.plan) }
-  }
-
-  claim if succeeds {
-    every offer in result { is_on_map(offer, @tonight.plan) }
+    every offer in result {
+      link.is_timely(offer.session, @tonight.plan) and is_on_map(offer, @tonight.plan)
+    }
   }
 
   // It overlooks none of its pipes.

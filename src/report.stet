@@ -59,7 +59,7 @@ fn rows_under(heading: Heading, histories: [History]) -> List<Row> {
 
   // Nothing else is listed.
   claim every row in result {
-    any history in histories { history.pipe.name == row.pipe }
+    any history in histories { history.pipe.name == row.pipe and row == row_for(history) }
   }
 
   // No pipe is called clear unless a session heard it, and it was quiet.
