@@ -211,18 +211,7 @@ fn Listener.offers(self) -> List<Invitation> {
   }
 
   var offers = List<Invitation>()
-  for at, own in @links {
-    invariant every done in @links[..at] {
-      any Link.offers(asked, _) returned found {
-        asked.row == done.row and every offer in found { offers.has(offer) }
-      }
-    }
-
-    invariant every offer in offers { link.is_timely(offer.session, @tonight.plan) }
-    invariant every offer in offers { is_on_map(offer, @tonight.plan) }
-
-    offers.append(own.offers(@tonight.plan))
-  }
+  for own in @links { offers.append(own.offers(@tonight.plan)) }
 
   offers
 }

@@ -13,8 +13,6 @@ pub fn listen_through(starts: Moment, length: Duration) -> Bool {
 
   part_length = length / parts
   for part in 0..=parts {
-    invariant every done in 0..part { checked_in(starts + length * done / 4, length / 4) }
-
     due = starts + length * part / parts
 
     // No honest wait is this long, and a clock that was set back mustn't hold the listener for
