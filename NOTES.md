@@ -28,7 +28,8 @@ The brief leaves these open. Each has the answer that the program gives today.
 - A pipe rests for one session's length for each setback in a row: a session that was spoiled or
   unfinished, or an invitation that lapsed. There's no limit on repeats but morning.
 - A restarted listener first sits out an invitation's notice and one session. If no session would
-  fit after that, it leaves at once.
+  fit after that, it leaves at once. After a power cut, which ends every session, it might not
+  sit out at all.
 - Session times and morning are by the wall clock. Setting it loses the sessions under way.
 - Once a listener has found a pipe suspect or clear, a power cut doesn't undo that.
 - A damaged recording is reported on standard error, and its session doesn't count.

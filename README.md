@@ -63,20 +63,64 @@ A map is a CSV file with a row for each pipe. The last four columns only make up
 
 ## What's proved, and what's only tested
 
-Proved:
-- **One session at a time.** While a listener runs, it invites or accepts only after booking that
-  session in its diary, whose sessions never overlap. It cancels a booking only if it withdrew in
-  time or accepted too late, and it listens only to sessions that were agreed.
-- **No circle of waiting.** In a circle of invitations of any size, the rule for picking tells some
-  listener to accept. It also tells the best invitation's host to keep it out, and its guest to take it.
-- **Both ends, same session.** A session gets a result exactly when there's a recording of it from
-  each end. A listener saves one only after its check-ins say that it was there throughout.
-- **Two sessions agree.** Given a pipe's sessions, it's judged suspect exactly when two with
-  different numbers heard a leak at most 2% apart, and never clear unless one was quiet.
+Each proof is about one process. That the processes fit together, through the files, is only tested.
 
-Only tested, on a simulated machine (with kills, freezes, power cuts and disk faults) and with real
-processes (with kills and freezes, and in a town of 400 listeners):
-- That the lock files and renames behave as described, and that listeners act on the rule for
-  picking, so that every pipe that can be heard is heard.
-- That a second copy of a listener is refused, and that a restarted one doesn't overlap its old session.
-- The check-ins, the correlation, reading sessions from the folder, and writing the report.
+**One session at a time**
+- Proved: while a listener runs, it invites or accepts only after booking that session in its diary,
+  whose sessions never overlap. It cancels a booking only if it withdrew in time or accepted too
+  late, and it listens only to sessions that were agreed.
+- Proved, for restarts: it books nothing before it has posted its card, and nothing that starts more
+  than a notice after a time that it read from the clock. If it finds an earlier run's card, it
+  sleeps for a notice and a session before it posts its own.
+- Only tested: that the card is still there to be found, that the sleep lasts as long as it's asked
+  to, and that a second copy of a listener is refused. The sleep only covers the earlier run's
+  session if the clock isn't set back meanwhile.
+
+**No circle of waiting**
+- Proved of the rule for picking: in a circle of invitations of any size, it tells some listener to
+  accept. It also tells the best invitation's host to keep it out, and its guest to take it.
+- Proved of real invitations: each is from its sender's own end of a pipe on the map, and a listener
+  has one out at a time. So two listeners' invitations never tie, and there's always a best one.
+- Proved of a running listener: it applies that rule to the open invitations that it has just read
+  from all of its unsettled pipes. It accepts only what's picked, and pauses only if nothing is, or
+  its diary has no room for it. It keeps its own invitation out until a better one is picked, the
+  guest is no longer free, or it finds that it has lapsed.
+- Only tested: that a posted invitation reaches its guest, when one lapses, and that listeners do
+  invite, most urgent pipe first, so that every pipe that can be heard is heard.
+
+**Both ends, same session**
+- Proved: given a session's recordings, it gets a result exactly when there's one of it from each
+  end, and the result comes from comparing those two. A listener saves only its own end's recording,
+  and only if it read the clock less than a quarter of a session from the session's start, its end
+  and each quarter between. A pause that misses none of those five goes unnoticed.
+- Proved: a host looks for an acceptance only after it has removed its invitation.
+- Only tested: that just one of an acceptance and a withdrawal can succeed, that an undisturbed
+  listener does save its recording, reading recordings from the folder, and the correlation.
+
+**Two sessions agree**
+- Proved: given a pipe's sessions, it's judged suspect exactly when two with different numbers heard
+  a leak at most 2% apart, and the two sightings that come with the verdict are such a pair. A pipe's
+  folder never lists a session twice.
+
+**No session after morning**
+- Proved: a listener neither proposes nor accepts a session that would end after morning.
+
+**The report**
+- Proved: it's made from the plan's pipes, each with the sessions that were listed for it. Each pipe
+  has exactly one row, in the section that its sessions call for, and there are no other rows. Rows
+  are in order of strength or days overdue. No pipe is clear unless a session was quiet, or two if
+  any heard a leak.
+- Only tested, against a plain model: turning those rows into text, the figures and session numbers
+  in them, and the order of ties.
+
+**Dead or frozen listeners, and noisy streets**
+- Proved: a listener counts a pipe as settled only if it's suspect or clear, and it has synced that
+  pipe's folder.
+- Only tested: that such trouble doesn't keep other pipes from being heard, how long a pipe rests,
+  what outlasts a power cut, and all that `run` does.
+
+The tests run on a simulated machine, with kills, freezes, power cuts, disk faults and a clock that
+jumps. The scripts in test/ use real processes, with kills and freezes, and a town of 400 listeners.
+
+Checked at run time, with a panic: that a listener hosts only a session that its diary has room for,
+cancels only its latest booking, and acts only on invitations for its own pipes.
