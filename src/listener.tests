@@ -1,4 +1,5 @@
 // Each listener here is a process of its own, on one simulated disk.
+import sim
 import server/scenarios { CommandResult, move_clock, run_command, wait }
 import ./scene {
   expect_all_to_finish, files_ending_in, listed_as, sessions, start_listeners, with_night,
@@ -18,7 +19,20 @@ test "a leak takes two sessions, and a sound pipe one" {
 
 test "a circle of listeners hears every pipe, in whatever order they act" {
   with_night(triangle, 1m, () => {
+    sim.set_max_delay(10ms)
     simulate(only: [], () => expect_all_to_finish(start_listeners(["a", "b", "c"])))
+    expect listed_as("Suspect") == ["ab"] and listed_as("Clear") == ["bc", "ca"]
+  })
+}
+
+// Some of these runs keep stalling a listener for longer than a notice, so that invitations lapse
+// and a minute isn't enough.
+test "a circle whose listeners keep stalling hears every pipe in the end" {
+  with_night(triangle, 48h, () => {
+    simulate(only: [], () => {
+      for process in start_listeners(["a", "b", "c"]) { expect process.wait_for_exit(1h) == 0 }
+    })
+
     expect listed_as("Suspect") == ["ab"] and listed_as("Clear") == ["bc", "ca"]
   })
 }
