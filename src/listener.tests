@@ -151,3 +151,11 @@ test "neighbors that look free but never answer don't keep a pipe from being hea
     expect listed_as("Clear") == ["last"]
   })
 }
+
+test "eight noisy streets at one junction don't use up a night that has room for forty sessions" {
+  noisy = List.filled_by(8, at => "noisy{at},hub,n{at},90,,,100,0\n").join("")
+  with_night(noisy + "leaky,hub,z,0,40,5,0,0", 1m, () => {
+    expect run_command("run night").exit_code == 0
+    expect listed_as("Suspect") == ["leaky"]
+  })
+}
