@@ -1,0 +1,42 @@
+// Whose turn it is: no pipe is crowded out by others that keep failing.
+import server/scenarios { run_command, wait }
+import ./scene { expect_all_to_finish, listed_as, start_listeners, with_night }
+
+with scenarios
+
+// What lies down one of a junction's pipes: the last four columns of its row, and where the report
+// has to list it.
+table Spoke | readings: Str | heading: Str {
+  noisy     | ",,100,0"     | "Unheard"
+  frozen    | ",,0,0"       | "Unheard"
+  missing   | ",,0,0"       | "Unheard"
+  sound     | ",,0,0"       | "Clear"
+  leaky     | "40,5,0,0"    | "Suspect"
+}
+
+type FewDays = Int where 0 <= it <= 2  // So that pipes often tie.
+type Spokes = List<(Spoke, FewDays)> where 1 <= it.size <= 8
+
+const turn = 1600ms  // A notice, a session, and time for the disk.
+
+test "a night with two turns for each of a junction's pipes hears all that can be heard" (
+  spokes: Spokes,
+) {
+  names = List.filled_by(spokes.size, at => "s{at}")
+  var rows = ""
+  for at, (spoke, days) in spokes { rows.add("s{at},hub,s{at},{days},{spoke.readings}\n") }
+
+  with_night(rows, 1s + turn * 2 * spokes.size, () => {
+    var frozen = List<scenarios.HostProcess>()
+    for at, (spoke, _) in spokes {
+      if spoke is :missing { continue }
+      started = start_listeners([names[at]])
+      if spoke is :frozen { frozen.append(started) }
+    }
+
+    wait(500ms)
+    for process in frozen { process.signal(:stop) }
+    expect_all_to_finish(start_listeners(["hub"]))
+    for at, (spoke, _) in spokes { expect listed_as(spoke.heading).has(names[at]) }
+  })
+}
