@@ -6,6 +6,8 @@ The brief leaves these open. Each has the answer that the program gives today.
 - **When do two sessions agree?** When both hear a leak, at most 2% of the pipe's length apart.
 - **What clears a pipe?** One quiet session, or two if any session has heard a leak on it.
 - **Which comes first, overdue or suspicious?** Suspicious, and then the most days overdue.
+- **How long does a pipe that keeps failing stay first?** For one repeat. After two or more setbacks
+  in a row, it goes behind every pipe that has had fewer, even if it's suspicious.
 - **What if a pipe sounded suspicious once, and morning came?** It's listed as unconfirmed, apart
   from both the suspect pipes and the unheard ones.
 

@@ -56,8 +56,9 @@ A map is a CSV file with a row for each pipe. The last four columns only make up
 - It invites the free neighbor with the most urgent pipe, by holding a file in `pipes/PIPE/` that
   names a starting time. The guest accepts by renaming that file, and the host withdraws by removing
   it, so only one of them can succeed.
-- All invitations have one order of rank. A host withdraws its own to accept a better one, which
-  breaks any circle. An invitation that nobody answers lapses at its starting time.
+- All invitations have one order of rank, in which a pipe that keeps failing moves to the back. A
+  host withdraws its own to accept a better one, which breaks any circle. An invitation that nobody
+  answers lapses at its starting time.
 - Each end that listened to the whole session saves a recording. The delay at which the two
   recordings match gives a leak's place, and how well they match gives its strength.
 

@@ -6,6 +6,7 @@ import ./town { End, Name, Pipe }
 
 pub data Invitation {
   session: Session,
+  demotions: Size = 0,  // One for each of the pipe's setbacks in a row, after the first.
   is_suspicious: Bool,  // An earlier session heard a leak, which none has confirmed.
   days_overdue: Size,
   row: Size,  // The pipe's position in the map.
@@ -16,6 +17,7 @@ pub Invitation is Json
 
 // The row and the host only break ties. The host does so when two ends invite each other at once.
 pub fn Invitation.outranks(self, other: Invitation) -> Bool {
+  if @demotions != other.demotions { return @demotions < other.demotions }
   if @is_suspicious != other.is_suspicious { return @is_suspicious }
   if @days_overdue != other.days_overdue { return @days_overdue > other.days_overdue }
   if @row != other.row { return @row < other.row }
@@ -28,13 +30,20 @@ pub fn best(candidates: [Invitation]) -> Invitation? {
     candidates.has(chosen) and every other in candidates { not other.outranks(chosen) }
   }
 
-  // Suspicious pipes come first, and then the most overdue.
+  // However urgent it is, a pipe that keeps failing never goes before one that has failed less.
+  claim if result is some(chosen) {
+    every other in candidates { chosen.demotions <= other.demotions }
+  }
+
+  // Apart from that, suspicious pipes come first, and then the most overdue.
   claim if result is some(chosen) {
     every other in candidates {
-      (if other.is_suspicious { chosen.is_suspicious })
-        and (if other.is_suspicious == chosen.is_suspicious {
-          other.days_overdue <= chosen.days_overdue
-        })
+      if other.demotions == chosen.demotions {
+        (if other.is_suspicious { chosen.is_suspicious })
+          and (if other.is_suspicious == chosen.is_suspicious {
+            other.days_overdue <= chosen.days_overdue
+          })
+      }
     }
   }
 

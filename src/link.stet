@@ -96,11 +96,13 @@ pub fn Link.wish(edit self, tonight: Night) -> Invitation? {
 
   starts = Clock.now() + tonight.plan.notice()
   if not is_neighbor_free or not tonight.plan.has_time_for(starts) { return none }
-  if @is_resting(attempts, tonight.plan.session_length) { return none }
+  setbacks = @setbacks_in_a_row(attempts)
+  if @is_resting(tonight.plan.session_length * setbacks) { return none }
 
   number = (attempts.last()?.number else 0) + 1
   Invitation {
     session: Session { pipe: @folder.pipe.name, number, starts },
+    demotions: max(setbacks - 1, 0),
     is_suspicious: standing is :unconfirmed(_),
     days_overdue: @folder.pipe.days_overdue,
     row: @row,
@@ -108,14 +110,17 @@ pub fn Link.wish(edit self, tonight: Night) -> Invitation? {
   }
 }
 
-// A pipe rests for one session's length for each setback in a row. The rest has to keep growing, or
-// a few noisy streets or frozen neighbors could take turns at using up a listener's whole night.
-fn Link.is_resting(self, attempts: [Attempt], session_length: Duration) -> Bool {
-  last_try = @last_try else return false
+// Counts the wasted sessions and lapsed invitations since the pipe was last heard.
+fn Link.setbacks_in_a_row(self, attempts: [Attempt]) -> Int {
   last_useful = attempts.last_where(attempt => not attempt.is_wasted())?.number else 0
-  setbacks = attempts.count(attempt => attempt.number > last_useful)
+  attempts.count(attempt => attempt.number > last_useful)
     + @lapses.count(number => number > last_useful)
-  Clock.monotonic() < last_try + session_length * setbacks
+}
+
+// Demotion only decides between neighbors that are free now. Rests that keep growing also leave
+// gaps, in which two listeners that are out of step can meet.
+fn Link.is_resting(self, rest: Duration) -> Bool {
+  @last_try is some(last_try) and Clock.monotonic() < last_try + rest
 }
 
 pub fn Link.note_session(edit self) { @last_try = Clock.monotonic() }

@@ -119,6 +119,24 @@ test seconds_of_rest {
   [:lapse, :lapse, :spoiled]      => 3
 }
 
+fn demotions_after(events: [Event]) -> Int? {
+  (tonight, link) = new_night(1h)
+  var own = link
+  _card = tonight.post_card("inn")
+  play(edit own, events)
+  _ = tasks.sleep(1m)
+  own.wish(tonight)?.demotions
+}
+
+// A pipe keeps its place for one repeat, and gets it back once it's heard.
+test demotions_after {
+  []                              => 0
+  [:spoiled]                      => 0
+  [:spoiled, :lapse]              => 1
+  [:spoiled, :unfinished, :lapse] => 2
+  [:spoiled, :spoiled, :leak]     => 0
+}
+
 test "a pipe that's settled is neither wished for nor offered" {
   (tonight, link) = new_night(1h)
   var own = link
