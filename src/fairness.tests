@@ -1,4 +1,4 @@
-// Whose turn it is: no pipe is crowded out by others that keep failing.
+// Whose turn it is: no pipe is crowded out by others that keep failing, or that are less urgent.
 import server/scenarios { run_command, wait }
 import ./scene { expect_all_to_finish, listed_as, start_listeners, with_night }
 
@@ -38,5 +38,31 @@ test "a night with two turns for each of a junction's pipes hears all that can b
     for process in frozen { process.signal(:stop) }
     expect_all_to_finish(start_listeners(["hub"]))
     for at, (spoke, _) in spokes { expect listed_as(spoke.heading).has(names[at]) }
+  })
+}
+
+// Starts the listeners of this many sound pipes from each of a and b, and then a, and then b.
+fn with_two_junctions(
+  main_row: Str,
+  spoke_count: Size,
+  lag: Duration,
+  night: Duration,
+  check: fn(),
+) {
+  spokes = ["a", "b"].flat_map(hub => List.filled_by(spoke_count, at => (hub, "{hub}{at}")))
+  rows = spokes.map(((hub, name)) => "{name},{hub},{name},0,,,0,0\n").join("")
+  with_night(rows + main_row, night, () => {
+    _ = start_listeners(spokes.map(((_, name)) => name[..]))
+    wait(500ms)
+    first = start_listeners(["a"])
+    wait(lag)
+    expect_all_to_finish(start_listeners(["b"]) + first)
+    check()
+  })
+}
+
+test "a long overdue leak between two busy junctions isn't left until after their routine pipes" {
+  with_two_junctions("main,a,b,900,40,5,0,0", 5, 200ms, 9s, () => {
+    expect listed_as("Suspect") == ["main"]
   })
 }
