@@ -66,3 +66,19 @@ test "a long overdue leak between two busy junctions isn't left until after thei
     expect listed_as("Suspect") == ["main"]
   })
 }
+
+type SpokeCount = Int where 0 <= it <= 5
+type LagMs = Int where 0 <= it <= 400  // Less than a notice. NOTES.md asks about longer ones.
+
+// The first turn may go before b is there. One more may go before a's partner has saved the leak.
+test "the most urgent pipe loses at most one turn before each session, however busy its ends are" (
+  spoke_count: SpokeCount,
+  lag_ms: LagMs,
+  is_leaky: Bool,
+) {
+  (readings, heading, turns) = if is_leaky { ("40,5", "Suspect", 4) } else { (",", "Clear", 2) }
+  lag = Duration.from_ms(lag_ms)
+  with_two_junctions("main,a,b,1,{readings},0,0", spoke_count, lag, 1s + turn * turns, () => {
+    expect listed_as(heading).has("main")
+  })
+}
