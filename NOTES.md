@@ -8,6 +8,10 @@ The brief leaves these open. Each has the answer that the program gives today.
 - **Which comes first, overdue or suspicious?** Suspicious, and then the most days overdue.
 - **How long does a pipe that keeps failing stay first?** For one repeat. After two or more setbacks
   in a row, it goes behind every pipe that has had fewer, even if it's suspicious.
+- **Should a listener stand idle for an urgent pipe whose other end is busy?** Only for a neighbor
+  whose session ends within an invitation's notice. So a pipe between two junctions that are further
+  out of step can wait until one of them runs out of other work. Waiting longer would hear it sooner,
+  and fewer pipes by morning.
 - **What if a pipe sounded suspicious once, and morning came?** It's listed as unconfirmed, apart
   from both the suspect pipes and the unheard ones.
 

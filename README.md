@@ -52,10 +52,11 @@ A map is a CSV file with a row for each pipe. The last four columns only make up
 
 ## How they pair off
 
-- A free listener holds an flock on `listeners/NAME.free`. The kernel releases it if the listener dies.
-- It invites the free neighbor with the most urgent pipe, by holding a file in `pipes/PIPE/` that
-  names a starting time. The guest accepts by renaming that file, and the host withdraws by removing
-  it, so only one of them can succeed.
+- A listener holds an flock on its card, `listeners/NAME.free`, which says when it will be free. The
+  kernel releases it if the listener dies.
+- Of the neighbors that are free, or will be in time to answer, it invites the one with the most
+  urgent pipe, by holding a file in `pipes/PIPE/` that names a starting time. The guest accepts by
+  renaming that file, and the host withdraws by removing it, so only one of them can succeed.
 - All invitations have one order of rank, in which a pipe that keeps failing moves to the back. A
   host withdraws its own to accept a better one, which breaks any circle. An invitation that nobody
   answers lapses at its starting time.

@@ -83,9 +83,10 @@ pub fn Link.wish(edit self, tonight: Night) -> Invitation? {
 
   if @is_settled { return none }
 
-  // A neighbor saves its recording before it posts its card. So the card is read first, and if it's
-  // up, no recording is missing from the attempts just because it's still being saved.
-  is_neighbor_free = tonight.is_free(@neighbor())
+  // A neighbor saves its recording before it blanks its card, so the card is read first. If it's
+  // still saving, the session looks unfinished, and the pipe rests for longer than it's counted on.
+  starts = Clock.now() + tonight.plan.notice()
+  is_neighbor_free = tonight.is_free_for(@neighbor(), starts)
   attempts = @folder.attempts()
   standing = evidence.standing(attempts)
   if not standing.needs_listening() {
@@ -94,7 +95,6 @@ pub fn Link.wish(edit self, tonight: Night) -> Invitation? {
     return none
   }
 
-  starts = Clock.now() + tonight.plan.notice()
   if not is_neighbor_free or not tonight.plan.has_time_for(starts) { return none }
   setbacks = @setbacks_in_a_row(attempts)
   if @is_resting(tonight.plan.session_length * setbacks) { return none }

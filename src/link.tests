@@ -49,6 +49,14 @@ test "neither end will have a session that ends after morning" {
   expect own.offers(tonight.plan).is_empty() != fits
 }
 
+test "a busy neighbor is invited if it will have time to answer, and isn't long overdue" {
+  (tonight, link) = new_night(1h)
+  var own = link
+  (ends_in, is_invited) = each((438ms, false), (437ms, true), (-499ms, true), (-500ms, false))
+  _card = tonight.post_card("inn", busy_until: Clock.now() + ends_in)
+  expect (own.wish(tonight) is not none) == is_invited
+}
+
 test "a damaged invitation is ignored, and doesn't hide a sound one" {
   (tonight, own) = new_night(1h)
   intact = from_inn(Clock.now() + 500ms)

@@ -1,6 +1,6 @@
-// One listener's night. It invites the free neighbor whose pipe is the most urgent, unless a better
-// invitation is waiting for it, and records each session that comes about. It never waits for a
-// lock.
+// One listener's night. It invites the neighbor whose pipe is the most urgent, of those that will
+// be free in time, unless a better invitation is waiting for it. It records each session that comes
+// about, and never waits for a lock.
 import system
 import tasks
 import ./diary { Diary }
@@ -15,7 +15,7 @@ import ./plan { Plan }
 import ./sound
 import ./town { Name }
 
-type Listener { tonight: Night, name: Name, links: List<Link>, diary: Diary, card: HeldFile? }
+type Listener { tonight: Night, name: Name, links: List<Link>, diary: Diary, card: HeldFile }
   claim every own in @links { own.belongs_to(@name, @tonight.plan) }
   claim link.has_every_pipe(@links, @name, @tonight.plan)
 
@@ -67,7 +67,10 @@ pub fn run(take tonight: Night, name: Name) {
 
   // It posts its card only once it's on duty and has sat out any earlier run. It promises nothing
   // until then, so a run that promised anything has left a card for the next one to find.
-  claim before Night.post_card(_, posted) { posted == name and has_sat_out(old tonight.plan, name) }
+  claim before Night.post_card(_, posted, _) {
+    posted == name and has_sat_out(old tonight.plan, name)
+  }
+
   claim before Night.has_card(_, _) { Night.go_on_duty returned _ }
   claim before Diary.book(_, _) { Night.post_card returned _ }
 
@@ -145,7 +148,7 @@ fn Listener.take_turn(edit self) {
   // It keeps its invitation out until a better one is picked, the guest is taken, or it lapses.
   claim before PipeFolder.withdraw(_, sent) {
     (last invitations.pick(own, _) returned some(_) and own == sent)
-      or last Night.is_free returned false
+      or last Night.is_free_for returned false
       or Link.note_lapse called
   }
 
@@ -244,9 +247,9 @@ fn Listener.host(edit self, invitation: Invitation) {
 // Waits until the guest stops being free, which it does when it joins this session or another, or
 // until a better invitation arrives or this one lapses.
 fn Listener.wait_for_answer(edit self, invitation: Invitation) {
-  guest = copy @link_for(invitation).neighbor()
+  (guest, starts) = (copy @link_for(invitation).neighbor(), invitation.session.starts)
   deadline = Clock.monotonic() + @tonight.plan.notice()
-  while @tonight.is_free(guest) and invitations.pick(invitation, @offers()) is none {
+  while @tonight.is_free_for(guest, starts) and invitations.pick(invitation, @offers()) is none {
     if Clock.monotonic() >= deadline {
       return @link_for(invitation).note_lapse(invitation.session.number)
     }
@@ -256,7 +259,8 @@ fn Listener.wait_for_answer(edit self, invitation: Invitation) {
 }
 
 fn Listener.attend(edit self, invitation: Invitation) {
-  @card = none
+  ends = invitation.session.starts + @tonight.plan.session_length
+  @card = @tonight.post_card(@name, busy_until: ends)
   (own, session, plan) = (@link_for(invitation), invitation.session, @tonight.plan)
   about = "session {session.number} of {session.pipe} with {own.neighbor()}"
   if microphone.listen_through(session.starts, plan.session_length) {

@@ -2,7 +2,7 @@
 //
 //     plan.json              the map and the settings
 //     listeners/NAME.lock    locked while that listener runs, to keep out a second copy of it
-//     listeners/NAME.free    its card, which it holds while it's open to invitations
+//     listeners/NAME.free    its card, which is blank, or says when the session that it's in ends
 //     pipes/NAME/            a pipe's invitations and sessions (see pipe_folder.stet)
 import error
 import file_trees
@@ -65,13 +65,21 @@ pub fn Night.go_on_duty(self, name: Name) -> io.Lock {
   }
 }
 
-pub fn Night.post_card(self, name: Name) -> HeldFile {
-  held_file.post("{@folder}/listeners", "{name}.free", "")
+pub fn Night.post_card(self, name: Name, busy_until: Moment? = none) -> HeldFile {
+  message = if busy_until is some(ends) { json.encode(ends) } else { "" }
+  held_file.post("{@folder}/listeners", "{name}.free", message)
 }
 
 // A card stays after its listener has gone, though nobody holds it then.
 pub fn Night.has_card(self, name: Name) -> Bool { io.exists(@card_path(name)) }
 
-pub fn Night.is_free(self, name: Name) -> Bool { held_file.read(@card_path(name)) is not none }
+// Whether the listener is free, or will be in time to accept a session that starts then. One that's
+// a whole notice late in leaving its session may be frozen, so it isn't counted on.
+pub fn Night.is_free_for(self, name: Name, starts: Moment) -> Bool {
+  card = held_file.read(@card_path(name)) else return false
+  if card.is_empty() { return true }
+  busy_until = json.decode<Moment>(card) catch _ { return false }
+  starts - @plan.notice() * 2 < busy_until <= starts - @plan.poll_interval()
+}
 
 fn Night.card_path(self, name: Name) -> Path { "{@folder}/listeners/{name}.free" }
