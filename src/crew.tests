@@ -1,6 +1,8 @@
 // When `run` gives up on its listeners.
+import tasks
 import server/scenarios { move_clock, start_command, wait }
-import ./scene { with_map }
+import ./main
+import ./scene { header, with_map }
 
 with scenarios
 
@@ -15,4 +17,36 @@ test "a clock that's set back doesn't get healthy listeners killed before mornin
     move_clock(-1m)
     expect night.wait_for_exit(2m) == 0
   })
+}
+
+fn never_finish() -> u8 {
+  _ = tasks.sleep(48h)
+  0
+}
+
+type SecondsIn = Int where 1 <= it <= 9
+type JumpSeconds = Int where -100 <= it <= 100
+
+test "however the clock is set, a stuck listener is killed 10 seconds after it shows morning" (
+  seconds_in: SecondsIn,
+  jump_seconds: JumpSeconds,
+) {
+  scenarios.run(
+    main.main,
+    autostart: false,
+    files: [("map.csv", header + noisy)],
+    other_programs: _ => never_finish(),
+    () => {
+      _ = scenarios.run_command("plan map.csv night --night 10s")
+      night = start_command("run night")
+      wait(Duration.from_seconds(seconds_in))
+      move_clock(Duration.from_seconds(jump_seconds))
+      until_morning = Duration.from_seconds(max(10 - seconds_in - jump_seconds, 0))
+
+      wait(until_morning + 9500ms)
+      expect night.exit_code() is none
+      expect night.wait_for_exit(2s) == 1
+      expect night.stderr().contains("a was still running after morning, and was killed")
+    },
+  )
 }

@@ -6,7 +6,7 @@ import ./invitations { Invitation }
 import ./main
 import ./town
 
-const header = "pipe,from,to,days_overdue,leak_at,leak_size,traffic,taps\n"
+pub const header = "pipe,from,to,days_overdue,leak_at,leak_size,traffic,taps\n"
 
 // Runs a scene on a machine that has these rows in map.csv.
 pub fn with_map(rows: Str, scene: fn()) {
