@@ -36,7 +36,8 @@ The brief leaves these open. Each has the answer that the program gives today.
 - A restarted listener first sits out an invitation's notice and one session. If no session would
   fit after that, it leaves at once. After a power cut, which ends every session, it might not
   sit out at all.
-- Session times and morning are by the wall clock. Setting it loses the sessions under way.
+- Session times and morning are by the wall clock. Setting it loses the sessions under way. If it's
+  set back, a listener also stays idle through any times that it has already spent in sessions.
 - Once a listener has found a pipe suspect or clear, a power cut doesn't undo that.
 - A damaged recording is reported on standard error, and its session doesn't count.
 - An invitation that can't be decoded, or names the wrong pipe or end, is ignored and lapses.
@@ -46,6 +47,7 @@ The brief leaves these open. Each has the answer that the program gives today.
 - The same map and seed give the same readings for a pipe's session of a given number.
 - A name is 1 to 200 ASCII letters, digits, `-` or `_`, and doesn't begin with `-`.
 - `run` doesn't restart a listener. If one fails, or is still there 10 seconds after morning and is
-  killed, it prints the report and exits with 1. Its listeners die with it, and running it again
-  carries on the same night.
+  killed, it prints the report and exits with 1. That includes one that was in a long session when
+  the clock was set past morning. Its listeners die with it, and running it again carries on the
+  same night.
 - The night's folder has to be on a local disk, and its listeners run as one user.
