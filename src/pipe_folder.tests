@@ -87,6 +87,14 @@ test "a damaged recording doesn't count, and is reported once" {
   expect Log.lines.size == 1 and Log.lines[0].contains("is damaged")
 }
 
+test "a recording that was damaged into another session's is reported too" {
+  var folder = new_folder()
+  folder.save(recording(:from))
+  io.save("high/1.inn.recording", json.encode(recording(:to)).replace("high", "hugh"))
+  expect folder.attempts() == [Attempt { number: 1, finding: none }]
+  expect Log.lines.size == 1 and Log.lines[0].contains("damaged")
+}
+
 test "a folder that can't be listed isn't taken for one with no sessions" {
   io.save("high", "")
   var folder = PipeFolder.new("high", pipe)
