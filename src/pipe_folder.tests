@@ -95,6 +95,22 @@ test "a recording that was damaged into another session's is reported too" {
   expect Log.lines.size == 1 and Log.lines[0].contains("damaged")
 }
 
+type EarlyByte = Int where 0 <= it < 120  // All that names the session, and the first samples.
+
+test "a session with both recordings either counts or is reported, whichever byte is damaged" (
+  at: EarlyByte,
+  byte: u8,
+) {
+  var folder = new_folder()
+  damaged_end = each(End.all)
+  folder.save(recording(damaged_end.other()))
+  var contents = json.encode(recording(damaged_end)).into_bytes()
+  contents[at] = byte
+  io.save("high/{folder.recording_name(1, damaged_end)}", contents)
+  expect folder.attempts() is [attempt]
+    and Log.lines.size == if attempt.finding is none { 1 } else { 0 }
+}
+
 test "a folder that can't be listed isn't taken for one with no sessions" {
   io.save("high", "")
   var folder = PipeFolder.new("high", pipe)
