@@ -39,7 +39,8 @@ The brief leaves these open. Each has the answer that the program gives today.
 - Session times and morning are by the wall clock. Setting it loses the sessions under way. If it's
   set back, a listener also stays idle through any times that it has already spent in sessions.
 - Once a listener has found a pipe suspect or clear, a power cut doesn't undo that.
-- A damaged recording is reported on standard error, and its session doesn't count.
+- A recording that can't be decoded, or names the wrong session or end, is reported on standard
+  error, and its session doesn't count. There's no checksum, so a changed reading goes unnoticed.
 - An invitation that can't be decoded, or names the wrong pipe or end, is ignored and lapses.
 - A suspect pipe's strength and place are the averages of the two sessions that agreed. Pipes that
   tie keep the map's order.

@@ -153,6 +153,10 @@ fn PipeFolder.judge(edit self, number: Int) -> Attempt {
   if @judged.get(number) is some(known) { return known }
   (from, to) = (@read_recording(number, :from), @read_recording(number, :to))
   attempt = evidence.judge(@pipe.name, number, from, to)
+  if attempt.finding is none and from is not none and to is not none {
+    Log.line("a recording in {@path.display()} is damaged, so session {number} doesn't count")
+  }
+
   @judged[number] = attempt
   attempt
 }
