@@ -4,7 +4,7 @@ import sim
 import server/scenarios {
   HostProcess, becomes_true, move_clock, power_loss, read_file, run_command, wait,
 }
-import ./scene { expect_all_to_finish, listed_as, sessions, start_listeners, with_night }
+import ./scene { expect_all_to_finish, listed_as, sessions, start_listeners, with_map, with_night }
 
 with scenarios
 
@@ -92,6 +92,20 @@ test "a clock that's set back costs one session, and doesn't stall anyone" {
     move_clock(-1h)
     expect_all_to_finish(listeners)
     expect not has_recorded("a", 1) and listed_as("Clear") == ["ab"]
+  })
+}
+
+test "a clock that's set back during a sit-out doesn't put the listener in two sessions" {
+  with_map("ab,a,b,9,,,0,0\nbc,b,c,0,,,0,0", () => {
+    _ = run_command("plan map.csv night --night 10m --session 40s")
+    ends = start_listeners(["a", "b"])
+    wait(1s)
+    ends[1].signal(:kill)
+    _ = start_listeners(["b", "c"])
+    wait(3s)
+    move_clock(-9s)  // That's under a quarter of a session, so a goes on recording.
+    wait(1m)
+    expect sessions() is [first, second] and second.starts - first.starts >= 40s
   })
 }
 
