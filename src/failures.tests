@@ -109,6 +109,26 @@ test "a clock that's set back during a sit-out doesn't put the listener in two s
   })
 }
 
+type FewTenths = Int where 0 <= it <= 30
+
+test "whenever a listener is restarted and the clock set back, its sessions don't overlap" (
+  tenths_to_kill: FewTenths,
+  tenths_back: FewTenths,
+  is_set_while_dead: Bool,
+) {
+  with_night("ab,a,b,9,40,5,0,0\nbc,b,c,0,,,0,0", 1m, () => {
+    ends = start_listeners(["a", "b"])
+    wait(100ms * tenths_to_kill)
+    ends[1].signal(:kill)
+    if is_set_while_dead { move_clock(-100ms * tenths_back) }
+    later = start_listeners(["b", "c"])
+    wait(200ms)
+    if not is_set_while_dead { move_clock(-100ms * tenths_back) }
+    expect_all_to_finish(later + [ends[0]])
+    expect listed_as("Suspect") == ["ab"] and listed_as("Clear") == ["bc"]
+  })
+}
+
 const triangle = "ab,a,b,0,40,5,0,0\nbc,b,c,0,,,0,0\nca,c,a,0,,,0,0"
 
 // Starts again any of these listeners that have gone, and waits for them all.
