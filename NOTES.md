@@ -35,7 +35,7 @@ The brief leaves these open. Each has the answer that the program gives today.
   unfinished, or an invitation that lapsed. There's no limit on repeats but morning.
 - A restarted listener first sits out an invitation's notice and one session. If no session would
   fit after that, it leaves at once. After a power cut, which ends every session, it might not
-  sit out at all.
+  sit out at all. It also keeps clear of every session that it agreed to before.
 - Session times and morning are by the wall clock. Setting it loses the sessions under way. If it's
   set back, a listener also stays idle through any times that it has already spent in sessions.
 - Once a listener has found a pipe suspect or clear, a power cut doesn't undo that.

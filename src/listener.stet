@@ -104,7 +104,12 @@ pub fn run(take tonight: Night, name: Name) {
     if not sleep_through(sit_out) { return }
   }
 
-  diary = Diary.new(tonight.plan.session_length)
+  // If the clock has been set back, a session that was agreed can outlast the sit-out.
+  var diary = Diary.new(tonight.plan.session_length)
+  for own in links {
+    for session in own.folder.agreed_sessions() { diary.recall(session) }
+  }
+
   card = tonight.post_card(name)
   var listener = Listener { tonight, name, links, diary, card }
   while listener.has_work() { listener.take_turn() }

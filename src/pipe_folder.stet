@@ -8,7 +8,7 @@
 // lets only one of those happen, so the two can't disagree about whether they have a session.
 import io
 import json
-import ./evidence { Attempt, Recording }
+import ./evidence { Attempt, Recording, Session }
 import ./held_file { HeldFile }
 import ./invitations { Invitation }
 import ./town { End, Pipe }
@@ -82,6 +82,14 @@ pub fn PipeFolder.is_accepted(self, invitation: Invitation) -> Bool {
   }
 
   agreed == json.encode(invitation).bytes
+}
+
+// A power cut can empty a session's file, but it also ends that session.
+pub fn PipeFolder.agreed_sessions(self) -> List<Session> {
+  @list().filter(name => name.ends_with(".session")).filter_map(name => {
+    contents = io.read("{@path}/{name}")
+    json.decode<Invitation>(contents).session catch _ { none }
+  })
 }
 
 // The time is in the name so that a slow guest can't accept a later invitation than the one it
