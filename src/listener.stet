@@ -60,6 +60,19 @@ pub fn run(take tonight: Night, name: Name) {
     last microphone.listen_through(starts, _) returned true and starts == recording.session.starts
   }
 
+  // The recording names the very session that was agreed, so one session can't be saved as two.
+  claim before PipeFolder.save(_, recording) {
+    (last PipeFolder.withdraw(_, sent) returned false and sent.session == recording.session)
+      or (last PipeFolder.accept(_, offer) returned true and offer.session == recording.session)
+  }
+
+  // It holds that session's own readings, so two sessions can't agree by sharing them.
+  claim before PipeFolder.save(folder, recording) {
+    last sound.make_up(pipe, end, _, number) returned samples
+      and (pipe, end, number) == (folder.pipe, recording.end, recording.session.number)
+      and samples == recording.samples
+  }
+
   // It saves only its own end's recording, so a session's two recordings take two listeners.
   claim before PipeFolder.save(folder, recording) {
     folder.pipe.listener_at(recording.end) == name and folder.pipe.name == recording.session.pipe
@@ -122,7 +135,11 @@ spec fn has_sat_out(plan: Plan, name: Name) -> Bool {
       or any sleep_through(time) returned true { time >= plan.notice() + plan.session_length })
 }
 
-fn sleep_through(time: Duration) -> Bool { tasks.sleep(time) is :woke }
+fn sleep_through(time: Duration) -> Bool {
+  claim if result { last Timer.sleep(slept) returned :woke and slept == time }
+
+  Timer.sleep(time) is :woke
+}
 
 fn Listener.has_work(self) -> Bool {
   @tonight.plan.has_time_for(Clock.now()) and not @links.all(own => own.is_settled)

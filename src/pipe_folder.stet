@@ -124,6 +124,13 @@ pub fn PipeFolder.attempts(edit self) -> List<Attempt> {
     every at in 1..result.size { result[at - 1].number < result[at].number }
   }
 
+  // No finding is made up here. Each is what judging that session's recordings gave.
+  claim if succeeds {
+    every attempt in result {
+      attempt.finding is none or any PipeFolder.judge returned judged { judged == attempt }
+    }
+  }
+
   names = Set.of(@list())
   numbers = Set.of(names.filter_map(name => session_number_in(name))).keys().sorted()
 
@@ -157,6 +164,18 @@ fn PipeFolder.recording_name(self, number: Int, end: End) -> Text {
 
 fn PipeFolder.judge(edit self, number: Int) -> Attempt {
   claim if succeeds { result.number == number }
+
+  // The first answer is from the two recordings in the folder, and later ones only repeat it.
+  claim if succeeds {
+    @judged.get(number) == result and match (old @judged).get(number) {
+      some(known) => result == known
+      none => any PipeFolder.read_recording returned from {
+        any PipeFolder.read_recording returned to {
+          result == evidence.judge(@pipe.name, number, from, to)
+        }
+      }
+    }
+  }
 
   if @judged.get(number) is some(known) { return known }
   (from, to) = (@read_recording(number, :from), @read_recording(number, :to))
