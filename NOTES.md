@@ -11,7 +11,12 @@ The brief leaves these open. Each has the answer that the program gives today.
 - **Should a listener stand idle for an urgent pipe whose other end is busy?** Only for a neighbor
   whose session ends within an invitation's notice. So a pipe between two junctions that are further
   out of step can wait until one of them runs out of other work. Waiting longer would hear it sooner,
-  and fewer pipes by morning.
+  and fewer pipes by morning. It would also close a corner of rule 5: if both junctions have many
+  streets that are never quiet, they may not meet until those are all resting, which took 73 seconds
+  with eight each and sessions of 1s.
+- **Has a listener finished a session if it was frozen for part of it?** Yes, unless that made it a
+  quarter of a session late for one of five check-ins. So a freeze of nearly half a session can count.
+  Checking more often would catch it, and lose more sessions on a busy machine.
 - **What if a pipe sounded suspicious once, and morning came?** It's listed as unconfirmed, apart
   from both the suspect pipes and the unheard ones.
 

@@ -74,9 +74,9 @@ Each proof is about one process. That the processes fit together, through the fi
 - Proved, for restarts: it books nothing before it has posted its card, and nothing that starts more
   than a notice after a time that it read from the clock. If it finds an earlier run's card, it
   sleeps for a notice and a session before it posts its own.
-- Only tested: that the card is still there to be found, that the sleep lasts as long as it's asked
-  to, and that a second copy of a listener is refused. The sleep only covers the earlier run's
-  session if the clock isn't set back meanwhile.
+- Only tested: that the card is still there to be found, and that a second copy of a listener is
+  refused. So is refilling the diary from the sessions that were agreed before, which is what keeps
+  them apart if the clock is set back.
 
 **No circle of waiting**
 - Proved of the rule for picking: in a circle of invitations of any size, it tells some listener to
@@ -86,18 +86,26 @@ Each proof is about one process. That the processes fit together, through the fi
 - Proved of a running listener: it applies that rule to the open invitations that it has just read
   from all of its unsettled pipes. It accepts only what's picked, and pauses only if nothing is, or
   its diary has no room for it. It keeps its own invitation out until a better one is picked, the
-  guest is no longer free, or it finds that it has lapsed.
-- Only tested: that a posted invitation reaches its guest, when one lapses, and that listeners do
-  invite, most urgent pipe first, so that every pipe that can be heard is heard.
+  guest won't be free in time, or it finds that it has lapsed.
+- Only tested: that a posted invitation reaches its guest, when one lapses, and telling from a card
+  whether its listener will be free.
+
+**Urgent pipes first**
+- Proved of the rule for ranking: it chooses the invitation that's demoted least, and among those a
+  suspicious pipe, and then the most overdue.
+- Only tested: counting a pipe's demotions, and that listeners do invite in that order. A pipe between
+  two busy junctions is tested only while they're less than a notice out of step.
 
 **Both ends, same session**
 - Proved: given a session's recordings, it gets a result exactly when there's one of it from each
-  end, and the result comes from comparing those two. A listener saves only its own end's recording,
-  and only if it read the clock less than a quarter of a session from the session's start, its end
-  and each quarter between. A pause that misses none of those five goes unnoticed.
-- Proved: a host looks for an acceptance only after it has removed its invitation.
+  end, and the result comes from comparing those two. A pipe's folder gives no result but those.
+- Proved: a listener saves only its own end's readings, for the very session that was agreed, and
+  only if it read the clock less than a quarter of a session from the session's start, its end and
+  each quarter between. A pause that misses none of those five goes unnoticed.
+- Proved: a host looks for an acceptance only after it has removed a file. That the file is its
+  invitation is only tested.
 - Only tested: that just one of an acceptance and a withdrawal can succeed, that an undisturbed
-  listener does save its recording, reading recordings from the folder, and the correlation.
+  listener does save its recording, finding and decoding the recordings, and the correlation.
 
 **Two sessions agree**
 - Proved: given a pipe's sessions, it's judged suspect exactly when two with different numbers heard
@@ -118,8 +126,8 @@ Each proof is about one process. That the processes fit together, through the fi
 **Dead or frozen listeners, and noisy streets**
 - Proved: a listener counts a pipe as settled only if it's suspect or clear, and it has synced that
   pipe's folder.
-- Only tested: that such trouble doesn't keep other pipes from being heard, how long a pipe rests,
-  what outlasts a power cut, and all that `run` does.
+- Only tested: that such trouble costs a junction at most two turns for each pipe before its others
+  are heard, how long a pipe rests, what outlasts a power cut, and all that `run` does.
 
 The tests run on a simulated machine, with kills, freezes, power cuts, disk faults and a clock that
 jumps. The scripts in test/ use real processes, with kills and freezes, and a town of 400 listeners.
