@@ -126,8 +126,9 @@ Each proof is about one process. That the processes fit together, through the fi
 **Dead or frozen listeners, and noisy streets**
 - Proved: a listener counts a pipe as settled only if it's suspect or clear, and it has synced that
   pipe's folder.
-- Only tested: that such trouble costs a junction at most two turns for each pipe before its others
-  are heard, how long a pipe rests, what outlasts a power cut, and all that `run` does.
+- Only tested: that such trouble doesn't keep other pipes from being heard, how long a pipe rests,
+  what outlasts a power cut, and all that `run` does. A junction whose neighbors have no other work
+  needs time for two tries at each of its pipes. Two busy junctions can need far more (NOTES.md).
 
 The tests run on a simulated machine, with kills, freezes, power cuts, disk faults and a clock that
 jumps. The scripts in test/ use real processes, with kills and freezes, and a town of 400 listeners.

@@ -83,8 +83,8 @@ pub fn Link.wish(edit self, tonight: Night) -> Invitation? {
 
   if @is_settled { return none }
 
-  // A neighbor saves its recording before it blanks its card, so the card is read first. If it's
-  // still saving, the session looks unfinished, and the pipe rests for longer than it's counted on.
+  // A neighbor saves its recording before it blanks its card, so the card is read first. While it's
+  // still saving, the session looks unfinished, but the pipe's rest keeps it from being repeated.
   starts = Clock.now() + tonight.plan.notice()
   is_neighbor_free = tonight.is_free_for(@neighbor(), starts)
   attempts = @folder.attempts()
