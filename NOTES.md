@@ -3,11 +3,6 @@
 ## Open questions
 The brief leaves these open. Each has the answer that the program gives today.
 
-- **When do two sessions agree?** When both hear a leak, at most 2% of the pipe's length apart.
-- **What clears a pipe?** One quiet session, or two if any session has heard a leak on it.
-- **Which comes first, overdue or suspicious?** Suspicious, and then the most days overdue.
-- **How long does a pipe that keeps failing stay first?** For one repeat. After two or more setbacks
-  in a row, it goes behind every pipe that has had fewer, even if it's suspicious.
 - **Should a listener stand idle for an urgent pipe whose other end is busy?** Only for a neighbor
   whose session ends within an invitation's notice. So a pipe between two junctions that are further
   out of step can wait until one of them runs out of other work. Waiting longer would hear it sooner,
@@ -17,8 +12,6 @@ The brief leaves these open. Each has the answer that the program gives today.
 - **Has a listener finished a session if it was frozen for part of it?** Yes, unless that made it a
   quarter of a session late for one of five check-ins. So a freeze of nearly half a session can count.
   Checking more often would catch it, and lose more sessions on a busy machine.
-- **What if a pipe sounded suspicious once, and morning came?** It's listed as unconfirmed, apart
-  from both the suspect pipes and the unheard ones.
 
 ## Rules that must always hold
 1. A listener is never in two sessions at once.
@@ -27,8 +20,19 @@ The brief leaves these open. Each has the answer that the program gives today.
 4. A pipe is called suspect only after two separate sessions agree.
 5. A dead listener, a frozen one or a noisy street doesn't keep other pipes from being heard.
 6. The morning's report lists every pipe once, and never calls a pipe clear that wasn't heard.
+   A suspect pipe is listed as disputed exactly when some session disagrees with it.
 
 ## Other rules
+- Two sessions agree when both hear a leak, at most 2% of the pipe's length apart.
+- A session disagrees with a suspect pipe if it was quiet, or heard a leak more than 2% from both of
+  the two that agreed. One that was spoiled or unfinished doesn't. A disputed pipe is still suspect,
+  so it gets no more sessions.
+- One quiet session clears a pipe, or two if any session has heard a leak on it.
+- A pipe that sounded suspicious, and is neither suspect nor clear by morning, is listed as
+  unconfirmed, apart from both the suspect pipes and the unheard ones.
+- Suspicious pipes are the most urgent, and then those with the most days overdue.
+- A pipe that keeps failing keeps its place for one repeat. After two or more setbacks in a row, it
+  goes behind every pipe that has had fewer, even if it's suspicious.
 - A listener leaves when all its pipes are suspect or clear, or when no more sessions fit before
   morning. Until then it waits for a missing neighbor.
 - No session is proposed or accepted that would end after morning.
