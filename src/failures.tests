@@ -2,7 +2,7 @@
 // listener was in two sessions at once.
 import sim
 import server/scenarios {
-  HostProcess, becomes_true, move_clock, power_loss, read_file, run_command, wait,
+  HostProcess, becomes_true, move_clock, power_loss, read_file, run_command, wait, write_file,
 }
 import ./scene { expect_all_to_finish, listed_as, sessions, start_listeners, with_map, with_night }
 
@@ -126,6 +126,27 @@ test "whenever a listener is restarted and the clock set back, its sessions don'
     if not is_set_while_dead { move_clock(-100ms * tenths_back) }
     expect_all_to_finish(later + [ends[0]])
     expect listed_as("Suspect") == ["ab"] and listed_as("Clear") == ["bc"]
+  })
+}
+
+test "a pipe that has no next session number gets no more sessions, and the rest are heard" {
+  with_map("ab,a,b,5,,,0,0\nbc,b,c,1,,,0,0", () => {
+    _ = run_command("plan map.csv night --night 5s --session 500ms")
+    write_file("night/pipes/ab/9223372036854775807.session", "")
+    outcome = run_command("run night")
+    expect outcome.exit_code == 0
+    expect outcome.stdout == """
+      Suspect, strongest first: none
+
+      Unconfirmed, strongest first: none
+
+      Unheard, most overdue first:
+        ab  5 days overdue  1 session unfinished
+
+      Clear:
+        bc
+
+      """
   })
 }
 
