@@ -150,6 +150,35 @@ test "a pipe that has no next session number gets no more sessions, and the rest
   })
 }
 
+table Stray  | suffix: Str {
+  session    | "session"
+  recording  | "a.recording"
+  invitation | "a.0.invitation"
+}
+
+test "whatever number a stray file has, it costs its pipe only the sessions that have no number" (
+  drawn: Int,
+  stray: Stray,
+) {
+  last = Int.max_value()
+  number = each(drawn, Int.min_value(), last - 2, last - 1, last)
+  with_map("ab,a,b,5,40,5,0,0\nbc,b,c,1,,,0,0", () => {
+    _ = run_command("plan map.csv night --night 6s")
+    write_file("night/pipes/ab/{number}.{stray.suffix}", "")
+    expect run_command("run night").exit_code == 0
+
+    heading = if stray is :invitation or number <= last - 2 {
+      "Suspect"
+    } else if number == last - 1 {
+      "Unconfirmed"
+    } else {
+      "Unheard"
+    }
+
+    expect listed_as(heading) == ["ab"] and listed_as("Clear") == ["bc"]
+  })
+}
+
 const triangle = "ab,a,b,0,40,5,0,0\nbc,b,c,0,,,0,0\nca,c,a,0,,,0,0"
 
 // Starts again any of these listeners that have gone, and waits for them all.
