@@ -42,6 +42,8 @@ The brief leaves these open. Each has the answer that the program gives today.
   machine that's overloaded needs a longer `--session`, which can't be under 100ms.
 - A pipe rests for one session's length for each setback in a row: a session that was spoiled or
   unfinished, or an invitation that lapsed. There's no limit on repeats but morning.
+- A pipe whose folder has a session with the largest possible number gets no more sessions. Unless
+  it's suspect or clear, its listeners stay until morning, as they do for a missing neighbor.
 - A restarted listener first sits out an invitation's notice and one session. If no session would
   fit after that, it leaves at once. After a power cut, which ends every session, it might not
   sit out at all. It also keeps clear of every session that it agreed to before.

@@ -99,7 +99,8 @@ pub fn Link.wish(edit self, tonight: Night) -> Invitation? {
   setbacks = @setbacks_in_a_row(attempts)
   if @is_resting(tonight.plan.session_length * setbacks) { return none }
 
-  number = (attempts.last()?.number else 0) + 1
+  // A stray file can have the last number that there is.
+  number = try (attempts.last()?.number else 0).checked_add(1)
   Invitation {
     session: Session { pipe: @folder.pipe.name, number, starts },
     demotions: max(setbacks - 1, 0),
