@@ -40,6 +40,34 @@ test "a session doesn't count if one end is frozen for part of it, and is repeat
   })
 }
 
+// Stops a for each of these spans, which are in order and count from the start of a session of 8s.
+// Returns whether a saved that session.
+fn saves_despite(pauses: [(Duration, Duration)]) -> Bool {
+  var has_saved = false
+  with_map("ab,a,b,1,,,0,0", () => {
+    _ = run_command("plan map.csv night --night 12s --session 8s")
+    listeners = start_listeners(["a", "b"])
+    wait(1s)
+    starts = sessions()[0].starts
+    for (from, to) in pauses {
+      wait(starts + from - Clock.now())
+      listeners[0].signal(:stop)
+      wait(starts + to - Clock.now())
+      listeners[0].signal(:cont)
+    }
+
+    expect_all_to_finish(listeners)
+    has_saved = has_recorded("a", 1)
+    expect has_recorded("b", 1) and listed_as(if has_saved { "Clear" } else { "Unheard" }) == ["ab"]
+  })
+
+  has_saved
+}
+
+test "a session doesn't count if one end is frozen twice, for nearly all of it" {
+  expect not saves_despite([(100ms, 3800ms), (4100ms, 7800ms)])
+}
+
 test "a listener that's restarted in a session doesn't join another until that one is over" {
   with_night("ab,a,b,9,,,0,0\nbc,b,c,0,,,0,0", 1m, () => {
     others = start_listeners(["a", "c"])
