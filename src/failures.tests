@@ -68,6 +68,64 @@ test "a session doesn't count if one end is frozen twice, for nearly all of it" 
   expect not saves_despite([(100ms, 3800ms), (4100ms, 7800ms)])
 }
 
+// Holds the answer to the limits in README.md, which leave it open between them.
+fn expect_limits_to_hold(pauses: [(Duration, Duration)]) {
+  var longest = 0s, counted = 0s, lost = 0s
+  for (from, to) in pauses {
+    within_session = to.clamp(0s, 8s) - from.clamp(0s, 8s)
+    longest = max(longest, within_session)
+    lost += within_session
+    if within_session * 10 >= 8s { counted += within_session }
+  }
+
+  has_saved = saves_despite(pauses)
+  if longest * 3 >= 8s or counted * 2 >= 8s { expect not has_saved }
+  if lost * 5 < 8s { expect has_saved }
+}
+
+type TenthsAwake = Int where 1 <= it <= 20
+type TenthsStopped = Int where 1 <= it <= 40
+type Freezes = List<(TenthsAwake, TenthsStopped)> where it.size <= 6
+
+test "however a listener is frozen, how much it missed decides whether it saves" (
+  freezes: Freezes,
+) {
+  var pauses = List<(Duration, Duration)>(), at = -500ms
+  for (awake, stopped) in freezes {
+    from = at + 100ms * awake
+    at = from + 100ms * stopped
+    pauses.push((from, at))
+  }
+
+  expect_limits_to_hold(pauses)
+}
+
+test "freezes that are just at a limit get the same answer wherever they fall" {
+  (count, length) = each((1, 2667ms), (2, 2s), (5, 800ms), (1, 1599ms), (4, 399ms), (16, 99ms))
+  first = each(-900ms, 0s, 130ms, 390ms, 1700ms, 3900ms, 5333ms, 7s)
+  expect_limits_to_hold(List.filled_by(count, at => {
+    from = first + (length + 20ms) * at
+    (from, from + length)
+  }))
+}
+
+test "only the part of a freeze that's in the session counts against it" {
+  expect saves_despite([each((-900ms, 1500ms), (6500ms, 20s))])
+}
+
+test "a freeze still spoils a session if the clock is set back to hide it" {
+  with_night("ab,a,b,0,,,0,0", 1m, () => {
+    listeners = start_listeners(["a", "b"])
+    wait_for_first_session()
+    listeners[0].signal(:stop)
+    move_clock(-200ms)
+    wait(340ms)
+    listeners[0].signal(:cont)
+    expect_all_to_finish(listeners)
+    expect not has_recorded("a", 1) and has_recorded("b", 1)
+  })
+}
+
 test "a listener that's restarted in a session doesn't join another until that one is over" {
   with_night("ab,a,b,9,,,0,0\nbc,b,c,0,,,0,0", 1m, () => {
     others = start_listeners(["a", "c"])
