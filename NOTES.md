@@ -9,14 +9,11 @@ The brief leaves these open. Each has the answer that the program gives today.
   and fewer pipes by morning. It would also close a corner of rule 5: if both junctions have many
   streets that are never quiet, they may not meet until those are all resting, which took 73 seconds
   with eight each and sessions of 1s.
-- **Has a listener finished a session if it was frozen for part of it?** Yes, unless that made it a
-  quarter of a session late for one of five check-ins. So a freeze of nearly half a session can count.
-  Checking more often would catch it, and lose more sessions on a busy machine.
 
 ## Rules that must always hold
 1. A listener is never in two sessions at once.
 2. A circle of invitations never leaves everyone waiting.
-3. A result counts only when both ends finished the same session.
+3. A result counts only when both ends were there for the same session, within README.md's limits.
 4. A pipe is called suspect only after two separate sessions agree.
 5. A dead listener, a frozen one or a noisy street doesn't keep other pipes from being heard.
 6. The morning's report lists every pipe once, and never calls a pipe clear that wasn't heard.
@@ -38,8 +35,9 @@ The brief leaves these open. Each has the answer that the program gives today.
 - No session is proposed or accepted that would end after morning.
 - An invitation goes out half a session before it starts, or 2 seconds if that's less. A guest
   ignores one that's further off, as it can be once the clock is set back.
-- A listener that's a quarter of a session off at a check-in saves nothing for that session. So a
-  machine that's overloaded needs a longer `--session`, which can't be under 100ms.
+- Only the part of a pause that's within a session counts against it, and coming late is a pause.
+  So is waiting for a processor, and a machine that's overloaded needs a longer `--session`, which
+  can't be under 100ms.
 - A pipe rests for one session's length for each setback in a row: a session that was spoiled or
   unfinished, or an invitation that lapsed. There's no limit on repeats but morning.
 - A pipe whose folder has a session with the largest possible number gets no more sessions. Unless
@@ -47,8 +45,9 @@ The brief leaves these open. Each has the answer that the program gives today.
 - A restarted listener first sits out an invitation's notice and one session. If no session would
   fit after that, it leaves at once. After a power cut, which ends every session, it might not
   sit out at all. It also keeps clear of every session that it agreed to before.
-- Session times and morning are by the wall clock. Setting it loses the sessions under way. If it's
-  set back, a listener also stays idle through any times that it has already spent in sessions.
+- Session times and morning are by the wall clock. Setting it by a quarter of a session or more loses
+  the sessions under way. If it's set back, a listener also stays idle through any times that it has
+  already spent in sessions.
 - Once a listener has found a pipe suspect or clear, a power cut doesn't undo that.
 - A recording that can't be decoded, or names the wrong session or end, is reported on standard
   error, and its session doesn't count. There's no checksum, so a changed reading goes unnoticed.

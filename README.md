@@ -60,8 +60,11 @@ A map is a CSV file with a row for each pipe. The last four columns only make up
 - All invitations have one order of rank, in which a pipe that keeps failing moves to the back. A
   host withdraws its own to accept a better one, which breaks any circle. An invitation that nobody
   answers lapses at its starting time.
-- Each end that listened to the whole session saves a recording. The delay at which the two
-  recordings match gives a leak's place, and how well they match gives its strength.
+- Each end that was there for the session saves a recording. The delay at which the two recordings
+  match gives a leak's place, and how well they match gives its strength.
+- A listener saves nothing if it was stopped for a third of the session at a stretch, or for half of
+  it in all, counting pauses of a tenth of a session or longer. It doesn't matter where they fall.
+  One that lost under a fifth in all still saves. Between those limits, it may do either.
 
 ## What's proved, and what's only tested
 
@@ -100,12 +103,12 @@ Each proof is about one process. That the processes fit together, through the fi
 - Proved: given a session's recordings, it gets a result exactly when there's one of it from each
   end, and the result comes from comparing those two. A pipe's folder gives no result but those.
 - Proved: a listener saves only its own end's readings, for the very session that was agreed, and
-  only if it read the clock less than a quarter of a session from the session's start, its end and
-  each quarter between. A pause that misses none of those five goes unnoticed.
+  only if it read the clock in every stretch that's a third of the session long.
 - Proved: a host looks for an acceptance only after it has removed a file. That the file is its
   invitation is only tested.
-- Only tested: that just one of an acceptance and a withdrawal can succeed, that an undisturbed
-  listener does save its recording, finding and decoding the recordings, and the correlation.
+- Only tested: that just one of an acceptance and a withdrawal can succeed, the limit of half a
+  session in all, that a listener that lost under a fifth does save, noticing that the clock was set,
+  finding and decoding the recordings, and the correlation.
 
 **Two sessions agree**
 - Proved: given a pipe's sessions, it's judged suspect exactly when two with different numbers heard

@@ -9,17 +9,17 @@ test "an undisturbed listener is there until the session ends" {
   expect 0s <= Clock.now() - (starts + length) < 5ms
 }
 
-test "a listener may be just under a quarter off at any check-in, but not a whole quarter" {
+test "the clock may be set by just under a quarter of a session, but not by a whole quarter" {
   starts = Clock.now() + 2s
-  (check_in, direction) = (each(0..=4), each(1, -1))
+  (quarter, direction) = (each(0..=4), each(1, -1))
   (off, is_heard) = each((999ms, true), (1s, false))
-  Clock.jump_after(2s + 1s * check_in - 10ms, off * direction)
+  Clock.jump_after(2s + 1s * quarter - 10ms, off * direction)
   expect listen_through(starts, 4s) == is_heard
 }
 
-test "a listener that comes a quarter late has missed the session" {
-  expect listen_through(Clock.now() - 999ms, 4s)
-  expect not listen_through(Clock.now() - 1s, 4s)
+test "a listener that comes a third late has missed the session" {
+  expect listen_through(Clock.now() - 999ms, 3s)
+  expect not listen_through(Clock.now() - 1s, 3s)
 }
 
 test "a session that's further off than its own length isn't waited for" {
