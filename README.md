@@ -31,6 +31,13 @@ sessions fit into the night varies a little.
       farm-track
       station-hill
 
+A suspect pipe is disputed if another of its sessions was quiet, or heard a leak more than 2% from
+both of the two that agreed. Running taps are the usual cause. Any such pipes have a section of their
+own, directly after the suspect one:
+
+    Suspect but disputed, strongest first:
+      tap9  strength 69  69% of the way from c to d  sessions 1 and 3  1 session disagreed
+
 | Command | What it does |
 |-|-|
 | `plan MAP FOLDER` | Sets up a night in an empty folder. The night starts now and lasts for `--night` (60s). `--session` (1s) is a session's length, and `--seed` (1) chooses the readings |
@@ -123,6 +130,9 @@ Each proof is about one process. That the processes fit together, through the fi
   has exactly one row, in the section that its sessions call for, and there are no other rows. Rows
   are in order of strength or days overdue. No pipe is clear unless a session was quiet, or two if
   any heard a leak.
+- Proved: a suspect pipe is listed as disputed exactly when some session disagrees with the two that
+  agreed, and that section is left out exactly when it's empty. So no pipe in the suspect section ever
+  sounded quiet, or leaky in two places more than 6% apart.
 - Only tested, against a plain model: turning those rows into text, the figures and session numbers
   in them, and the order of ties.
 

@@ -131,10 +131,34 @@ pub fn standing(attempts: [Attempt]) -> Standing {
   }
 }
 
+// The session was quiet, or heard a leak more than 2% from both of the two that agreed.
+pub spec fn disagrees(attempt: Attempt, first: Sighting, second: Sighting) -> Bool {
+  match attempt.finding {
+    some(:quiet) => true
+    some(:leak(leak)) =>
+      not (-2 <= leak.place - first.leak.place <= 2 or -2 <= leak.place - second.leak.place <= 2)
+    some(:traffic) | none => false
+  }
+}
+
+// Counts the sessions that disagree with a suspect pipe, given the two that made it suspect.
+pub fn count_disagreeing(attempts: [Attempt], first: Sighting, second: Sighting) -> Size {
+  claim result == attempts.count(attempt => disagrees(attempt, first, second))
+
+  attempts.count(attempt => match attempt.sighting() {
+    some(other) => not other.is_near(first) and not other.is_near(second)
+    none => attempt.finding is some(:quiet)
+  })
+}
+
 fn Attempt.sighting(self) -> Sighting? {
   if @finding is some(:leak(leak)) { Sighting { session: @number, leak } } else { none }
 }
 
 fn Sighting.agrees_with(self, other: Sighting) -> Bool {
-  @session != other.session and (@leak.place - other.leak.place).abs() <= place_tolerance
+  @session != other.session and @is_near(other)
+}
+
+fn Sighting.is_near(self, other: Sighting) -> Bool {
+  (@leak.place - other.leak.place).abs() <= place_tolerance
 }

@@ -68,6 +68,71 @@ test "run starts every listener, and then reports" {
   })
 }
 
+fn report_after_a_night(rows: Str) -> Text {
+  var printed = ""
+  with_map(rows, () => {
+    _ = run_command("plan map.csv night --night 9s --session 500ms")
+    outcome = run_command("run night")
+    expect outcome.exit_code == 0
+    printed = outcome.stdout
+  })
+
+  printed
+}
+
+test "taps that coincide are listed as disputed, after a weaker leak that isn't" {
+  rows = "tap26,a,b,9,,,0,90\ntap9,c,d,9,,,0,90\ntap14,e,f,9,,,0,90\nmix9,g,h,9,70,1,30,40"
+  expect report_after_a_night(rows) == """
+    Suspect, strongest first:
+      mix9  strength 48  71% of the way from g to h  sessions 2 and 3
+
+    Suspect but disputed, strongest first:
+      tap9   strength 69  69% of the way from c to d  sessions 1 and 3  1 session disagreed
+      tap14  strength 69  16% of the way from e to f  sessions 2 and 4  2 sessions disagreed
+      tap26  strength 68  30% of the way from a to b  sessions 2 and 4  2 sessions disagreed
+
+    Unconfirmed, strongest first: none
+
+    Unheard, most overdue first: none
+
+    Clear: none
+
+    """
+}
+
+test "sessions that were spoiled don't dispute a leak" {
+  rows = "mix11,a,b,9,70,1,30,40\nsound,c,d,1,,,0,0"
+  expect report_after_a_night(rows) == """
+    Suspect, strongest first:
+      mix11  strength 48  69% of the way from a to b  sessions 1 and 5
+
+    Unconfirmed, strongest first: none
+
+    Unheard, most overdue first: none
+
+    Clear:
+      sound
+
+    """
+}
+
+test "a real leak is disputed too if a tap drowned it out, and gets no more sessions" {
+  rows = "mix1,a,b,9,70,1,30,40"
+  expect report_after_a_night(rows) == """
+    Suspect, strongest first: none
+
+    Suspect but disputed, strongest first:
+      mix1  strength 49  69% of the way from a to b  sessions 1 and 3  1 session disagreed
+
+    Unconfirmed, strongest first: none
+
+    Unheard, most overdue first: none
+
+    Clear: none
+
+    """
+}
+
 test "run still reports if a listener fails, and says which" {
   with_night("high,mill,inn,0,,,0,0", 1m, () => {
     _ = start_listeners(["mill"])

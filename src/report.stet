@@ -7,6 +7,7 @@ pub data History { pipe: Pipe, attempts: List<Attempt> }
 
 table Heading | title: Str {
   suspect     | "Suspect, strongest first"
+  disputed    | "Suspect but disputed, strongest first"
   unconfirmed | "Unconfirmed, strongest first"
   unheard     | "Unheard, most overdue first"
   clear       | "Clear"
@@ -18,16 +19,28 @@ data Row { pipe: Name, heading: Heading, rank: Int, details: List<Text> }
 pub fn write(histories: [History]) -> Text {
   proved require has_no_repeats(histories)
 
-  // It's the four sections in order, each under its own heading.
+  // It's the sections in order, each under its own heading. The disputed one is left out if empty.
   claim result
-    == [
-      section(:suspect, rows_under(:suspect, histories)),
-      section(:unconfirmed, rows_under(:unconfirmed, histories)),
-      section(:unheard, rows_under(:unheard, histories)),
-      section(:clear, rows_under(:clear, histories)),
-    ].join("\n")
+    == if rows_under(:disputed, histories).is_empty() {
+      [
+        section(:suspect, rows_under(:suspect, histories)),
+        section(:unconfirmed, rows_under(:unconfirmed, histories)),
+        section(:unheard, rows_under(:unheard, histories)),
+        section(:clear, rows_under(:clear, histories)),
+      ].join("\n")
+    } else {
+      [
+        section(:suspect, rows_under(:suspect, histories)),
+        section(:disputed, rows_under(:disputed, histories)),
+        section(:unconfirmed, rows_under(:unconfirmed, histories)),
+        section(:unheard, rows_under(:unheard, histories)),
+        section(:clear, rows_under(:clear, histories)),
+      ].join("\n")
+    }
 
-  Heading.all.map(heading => section(heading, rows_under(heading, histories))).join("\n")
+  var sections = Heading.all.map(heading => section(heading, rows_under(heading, histories)))
+  if rows_under(:disputed, histories).is_empty() { _ = sections.remove(Int(Heading.disputed)) }
+  sections.join("\n")
 }
 
 spec fn has_no_repeats(histories: [History]) -> Bool {
@@ -40,12 +53,17 @@ spec fn has_no_repeats(histories: [History]) -> Bool {
 spec fn heading_for(attempts: [Attempt]) -> Heading {
   quiet_count = attempts.count(attempt => attempt.finding is some(:quiet))
   if evidence.two_agree(attempts) {
-    :suspect
+    if is_disputed(attempts) { :disputed } else { :suspect }
   } else if any attempt in attempts { attempt.finding is some(:leak(_)) } {
     if quiet_count >= 2 { :clear } else { :unconfirmed }
   } else {
     if quiet_count >= 1 { :clear } else { :unheard }
   }
+}
+
+spec fn is_disputed(attempts: [Attempt]) -> Bool {
+  evidence.standing(attempts) is :suspect(first, second)
+    and any attempt in attempts { evidence.disagrees(attempt, first, second) }
 }
 
 fn rows_under(heading: Heading, histories: [History]) -> List<Row> {
@@ -88,6 +106,17 @@ fn rows_under(heading: Heading, histories: [History]) -> List<Row> {
 fn row_for(history: History) -> Row {
   claim result.pipe == history.pipe.name and result.heading == heading_for(history.attempts)
 
+  // No pipe is plainly suspect if it ever sounded quiet, or leaky in two places that are far apart.
+  claim if result.heading is :suspect {
+    every one in history.attempts {
+      one.finding is not some(:quiet) and every other in history.attempts {
+        if one.finding is some(:leak(a)) and other.finding is some(:leak(b)) {
+          a.place - b.place <= 6
+        }
+      }
+    }
+  }
+
   // A leak ranks by its strength, and an unheard pipe by how overdue it is.
   claim result.rank == match evidence.standing(history.attempts) {
     :suspect(first, second) => (first.leak.strength + second.leak.strength) / 2
@@ -98,11 +127,20 @@ fn row_for(history: History) -> Row {
 
   pipe = history.pipe
   match evidence.standing(history.attempts) {
-    :suspect(first, second) => leak_row(pipe, :suspect, [first, second])
+    :suspect(first, second) => suspect_row(history, first, second)
     :unconfirmed(latest) => leak_row(pipe, :unconfirmed, [latest])
     :unheard => unheard_row(history)
     :clear => Row { pipe: pipe.name, heading: :clear, rank: 0, details: [] }
   }
+}
+
+fn suspect_row(history: History, first: Sighting, second: Sighting) -> Row {
+  row = leak_row(history.pipe, :suspect, [first, second])
+  disagreeing = evidence.count_disagreeing(history.attempts, first, second)
+  if disagreeing == 0 { return row }
+
+  dispute = "{disagreeing.with_noun("session", "sessions")} disagreed"
+  Row { ..row, heading: :disputed, details: row.details + [dispute] }
 }
 
 fn leak_row(pipe: Pipe, heading: Heading, sightings: [Sighting]) -> Row {

@@ -41,6 +41,36 @@ test "suspect pipes are ranked by strength, and unheard ones by how overdue they
     """
 }
 
+test "a suspect pipe that sessions disagree with is listed apart, with how many did" {
+  histories = [
+    history("once", 0, [leak(10, 50), :quiet, leak(12, 54)]),
+    history("firm", 0, [leak(70, 40), :traffic, none, leak(70, 40)]),
+    history("twice", 0, [leak(90, 99), leak(30, 60), :quiet, leak(30, 60)]),
+  ]
+
+  expect write(histories) == """
+    Suspect, strongest first:
+      firm  strength 40  70% of the way from mill to inn  sessions 1 and 4
+
+    Suspect but disputed, strongest first:
+      twice  strength 60  30% of the way from mill to inn  sessions 2 and 4  2 sessions disagreed
+      once   strength 52  11% of the way from mill to inn  sessions 1 and 3  1 session disagreed
+
+    Unconfirmed, strongest first: none
+
+    Unheard, most overdue first: none
+
+    Clear: none
+
+    """
+}
+
+test "a leak disagrees only if it's more than 2% from both of the two that agreed" {
+  (place, is_disputed) = each((37, true), (38, false), (44, false), (45, true))
+  report = write([history("high", 0, [leak(40, 50), leak(42, 50), leak(place, 50)])])
+  expect report.contains("1 session disagreed") == is_disputed
+}
+
 table Heard | finding: Finding? {
   nothing   | none
   traffic   | :traffic
@@ -58,7 +88,7 @@ test "every pipe is listed once" (nights: List<List<Heard>>) {
   for listed in histories { expect words.count(word => word == listed.pipe.name) == 1 }
 }
 
-// A plain model of a pipe's line: the first word of its heading, its rank, and what follows its
+// A plain model of a pipe's line: the start of its heading, its rank, and what follows its
 // name.
 fn expected_line(heard: [Heard], days_overdue: Int) -> (Text, Int, Text) {
   for first, one in heard {
@@ -66,7 +96,12 @@ fn expected_line(heard: [Heard], days_overdue: Int) -> (Text, Int, Text) {
       if one is :near | :far and heard[second] == one {
         (place, strength) = if one is :near { (10, 50) } else { (90, 70) }
         leak_words = "strength {strength} {place}% of the way from mill to inn"
-        return ("Suspect", strength, "{leak_words} sessions {first + 1} and {second + 1}")
+        words = "{leak_words} sessions {first + 1} and {second + 1}"
+        return match heard.count(other => other != one and other is :quiet | :near | :far) {
+          0 => ("Suspect,", strength, words)
+          1 => ("Suspect but disputed", strength, "{words} 1 session disagreed")
+          count => ("Suspect but disputed", strength, "{words} {count} sessions disagreed")
+        }
       }
     }
   }
@@ -97,8 +132,13 @@ test "the text has each pipe under its heading, by rank and then in the map's or
     .map(part => Text(part))
 
   model = pipes.map(((heard, days)) => expected_line(heard, days))
-  expect sections.size == 4
-  for index, title in ["Suspect", "Unconfirmed", "Unheard", "Clear"] {
+  var titles: List<Text> = ["Suspect,", "Unconfirmed", "Unheard", "Clear"]
+  if model.any(line => line.0 == "Suspect but disputed") {
+    titles.insert(1, "Suspect but disputed")
+  }
+
+  expect sections.size == titles.size
+  for index, title in titles {
     var expected = List<Int>()
     for rank in [70, 50, 2, 1, 0] {
       for at, line in model {

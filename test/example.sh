@@ -15,7 +15,8 @@ expect_listed() {
   [ "$(listed_as "$1")" = "$2" ] || { echo "expected $1 to be: $2"; cat report; exit 1; }
 }
 
-expect_listed Suspect "mill-lane bridge-street orchard-way"
+expect_listed Suspect, "mill-lane bridge-street orchard-way"
+expect_listed "Suspect but disputed" ""
 expect_listed Unconfirmed ""
 expect_listed Unheard "ring-road"
 expect_listed Clear "church-street market-row school-road farm-track station-hill"

@@ -1,6 +1,7 @@
 """Helpers for the scripts that run real nights, and check the rules from the files they leave."""
 import json
 import os
+import re
 import subprocess
 from collections import defaultdict, namedtuple
 from datetime import datetime, timedelta
@@ -33,12 +34,12 @@ def plan(pipes, session_ms, traffic):
 
 
 def read_report():
-    """Returns the pipes in each section, by the first word of its title."""
+    """Returns the pipes in each section, by its title as far as a comma."""
     report = subprocess.run([PROGRAM, "report", "night"], check=True, capture_output=True, text=True)
     sections = {}
     for section in report.stdout.split("\n\n"):
         title, *rows = section.splitlines()
-        sections[title.split()[0].rstrip(",:")] = [row.split()[0] for row in rows]
+        sections[re.split("[,:]", title)[0]] = [row.split()[0] for row in rows]
     return sections
 
 
