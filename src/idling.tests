@@ -4,6 +4,7 @@ import ./scene { expect_all_to_finish, listed_as, sessions, start_listeners, wit
 
 with scenarios
 
+const quiet = ",,0,0"
 const noisy = ",,100,0"
 
 // Pipes from each of a and b to listeners of their own, which have the pipes' names.
@@ -23,9 +24,69 @@ fn start_junctions(street_count: Size, lag: Duration) -> List<HostProcess> {
 }
 
 test "an overdue leak between two junctions that are out of step is suspect in a few sessions" {
-  with_night("main,a,b,900,40,5,0,0\n" + streets(8, each(noisy, ",,0,0")), 1m, () => {
+  with_night("main,a,b,900,40,5,0,0\n" + streets(8, each(noisy, quiet)), 1m, () => {
     _ = start_junctions(8, each(500ms, 550ms, 600ms))
     wait(5500ms)
     expect listed_as("Suspect") == ["main"]
+  })
+}
+
+// Checks main's first sessions, counting the junctions' other sessions from `since`.
+fn expect_main_to_lose_one_turn_at_most(session_count: Size, since: Moment) {
+  for hub in ["a", "b"] {
+    var held = 0, others = 0
+    for session in sessions() {
+      if session.pipe == "main" {
+        held += 1
+        others = 0
+      } else if held < session_count and session.pipe.starts_with(hub) and session.starts >= since {
+        others += 1
+        expect others <= 1
+      }
+    }
+
+    expect held >= session_count
+  }
+}
+
+// How main sounds, and for how many sessions it stays as urgent as it was.
+table Main | readings: Str | session_count: Size {
+  sound    | quiet         | 1
+  leaky    | "40,5,0,0"    | 2
+  drowned  | noisy         | 2
+}
+
+// A pipe from a that's more overdue than main.
+table Rival | row: Str {
+  absent    | ""
+  heard     | "rival,a,r,999,40,5,0,0\n"
+  dead      | "rival,a,d,999,,,0,0\n"
+}
+
+type StreetCount = Int where 0 <= it <= 4
+type LagPercent = Int where 0 <= it <= 200  // Of a session.
+
+test "while a pipe is the most urgent at both ends, each starts at most one session before it" (
+  street_count: StreetCount,
+  lag_percent: LagPercent,
+  main: Main,
+  rival: Rival,
+  are_streets_noisy: Bool,
+  has_long_sessions: Bool,
+) {
+  length = if has_long_sessions { 8s } else { 1s }
+  rows = streets(street_count, if are_streets_noisy { noisy } else { quiet })
+    + rival.row
+    + "main,a,b,900,{main.readings}"
+  with_night(rows, length * 14, session_length: length, () => {
+    if rival is :heard { _ = start_listeners(["r"]) }
+    junctions = start_junctions(street_count, length * lag_percent / 100)
+    var since = Clock.now()
+    expect_all_to_finish(junctions)
+    for session in sessions() {
+      if session.pipe == "rival" { since = max(since, session.starts + length) }
+    }
+
+    expect_main_to_lose_one_turn_at_most(main.session_count, since)
   })
 }

@@ -19,14 +19,15 @@ pub fn with_map(rows: Str, scene: fn()) {
   )
 }
 
-// The same, with a night planned. Its sessions last a second.
-pub fn with_night(rows: Str, length: Duration, scene: fn()) {
+// The same, with a night planned.
+pub fn with_night(rows: Str, length: Duration, scene: fn(), session_length: Duration = 1s) {
   with_map(rows, () => {
-    expect run_command("plan map.csv night --night {length}").exit_code == 0
+    settings = "--night {length} --session {session_length}"
+    expect run_command("plan map.csv night {settings}").exit_code == 0
     morning = Clock.now() + length
     scene()
-    expect sessions().all(session => session.starts + 1s <= morning)
-    expect_no_overlap(town.parse_map(header + rows))
+    expect sessions().all(session => session.starts + session_length <= morning)
+    expect_no_overlap(town.parse_map(header + rows), session_length)
   })
 }
 
@@ -68,11 +69,11 @@ pub fn sessions() -> List<Session> {
 }
 
 // Checks the first rule from the files alone. Sessions that were broken off count too.
-fn expect_no_overlap(pipes: [town.Pipe]) {
+fn expect_no_overlap(pipes: [town.Pipe], session_length: Duration) {
   all = sessions()
   for name in town.listeners(pipes) {
     own = pipes.filter(pipe => pipe.from == name or pipe.to == name).map(pipe => pipe.name)
     attended = all.filter(session => own.has(session.pipe))
-    for at in 1..attended.size { expect attended[at].starts - attended[at - 1].starts >= 1s }
+    for at in 1..attended.size { expect attended[at].starts - attended[at - 1].starts >= session_length }
   }
 }
