@@ -1,21 +1,12 @@
 # Notes
 
-## Open questions
-The brief leaves these open. Each has the answer that the program gives today.
-
-- **Should a listener stand idle for an urgent pipe whose other end is busy?** Only for a neighbor
-  whose session ends within an invitation's notice. So a pipe between two junctions that are further
-  out of step can wait until one of them runs out of other work. Waiting longer would hear it sooner,
-  and fewer pipes by morning. It would also close a corner of rule 5: if both junctions have many
-  streets that are never quiet, they may not meet until those are all resting, which took 73 seconds
-  with eight each and sessions of 1s.
-
 ## Rules that must always hold
 1. A listener is never in two sessions at once.
-2. A circle of invitations never leaves everyone waiting.
+2. A circle of invitations never leaves everyone waiting, and nor does standing idle.
 3. A result counts only when both ends were there for the same session, within README.md's limits.
 4. A pipe is called suspect only after two separate sessions agree.
 5. A dead listener, a frozen one or a noisy street doesn't keep other pipes from being heard.
+   Standing idle never lets one do so.
 6. The morning's report lists every pipe once, and never calls a pipe clear that wasn't heard.
    A suspect pipe is listed as disputed exactly when some session disagrees with it.
 
@@ -30,6 +21,15 @@ The brief leaves these open. Each has the answer that the program gives today.
 - Suspicious pipes are the most urgent, and then those with the most days overdue.
 - A pipe that keeps failing keeps its place for one repeat. After two or more setbacks in a row, it
   goes behind every pipe that has had fewer, even if it's suspicious.
+- While a pipe is the most urgent at both of its ends, each end starts at most one other session
+  before each of that pipe's. A pipe doesn't count as urgent while it rests, or while its other end
+  is missing, dead or frozen.
+- A listener stands idle only for a neighbor that's in a session, and may have their pipe as its most
+  urgent afterward. It gives up once that neighbor is a notice late, and doesn't wait if their
+  session wouldn't fit before morning.
+- Idling may cost a 12 by 12 grid, in a night too short to hear it all, at most a fifth of the
+  sessions that it would hold without.
+- After a session, a listener gives the other end up to half a notice to save, before it chooses again.
 - A listener leaves when all its pipes are suspect or clear, or when no more sessions fit before
   morning. Until then it waits for a missing neighbor.
 - No session is proposed or accepted that would end after morning.

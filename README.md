@@ -59,11 +59,13 @@ A map is a CSV file with a row for each pipe. The last four columns only make up
 
 ## How they pair off
 
-- A listener holds an flock on its card, `listeners/NAME.free`, which says when it will be free. The
-  kernel releases it if the listener dies.
+- A listener holds an flock on its card, `listeners/NAME.free`, which says when it will be free, and
+  which pipes may be its most urgent then. The kernel releases it if the listener dies.
 - Of the neighbors that are free, or will be in time to answer, it invites the one with the most
   urgent pipe, by holding a file in `pipes/PIPE/` that names a starting time. The guest accepts by
   renaming that file, and the host withdraws by removing it, so only one of them can succeed.
+- If a pipe is the most urgent at both ends, the end that's free first stands idle until the other's
+  session is over. It waits for no other pipe, so that most of a town keeps working.
 - All invitations have one order of rank, in which a pipe that keeps failing moves to the back. A
   host withdraws its own to accept a better one, which breaks any circle. An invitation that nobody
   answers lapses at its starting time.

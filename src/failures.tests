@@ -139,7 +139,8 @@ test "a listener that's restarted in a session doesn't join another until that o
 }
 
 test "a listener sits out a notice and a session, however soon after agreeing it's restarted" {
-  with_night("ab,a,b,9,,,0,0\nac,a,c,0,,,0,0\nbd,b,d,0,,,0,0", 1m, () => {
+  // The pipe that's broken off is the least urgent, so that nobody stands idle for it afterward.
+  with_night("ab,a,b,0,,,0,0\nac,a,c,9,,,0,0\nbd,b,d,9,,,0,0", 1m, () => {
     // One of these two is the first session's host, and the other its guest.
     ends = start_listeners(["a", "b"])
     wait(150ms)

@@ -1,4 +1,5 @@
 // One listener's view of one of its pipes.
+import ./agenda { Wish }
 import ./evidence { Attempt, Session }
 import ./invitations { Invitation }
 import ./night { Night }
@@ -58,20 +59,40 @@ pub spec fn is_timely(session: Session, plan: Plan) -> Bool {
     and any Clock.now returned now { session.starts <= now + plan.notice() }
 }
 
-// Returns the invitation that this end would send now, or none if it shouldn't send one.
-pub fn Link.wish(edit self, tonight: Night) -> Invitation? {
-  claim if succeeds and result is some(wish) { is_timely(wish.session, tonight.plan) }
+// It's less than a notice before a time that the clock has shown, or at most two and a session
+// after.
+spec fn is_near(until: Moment, plan: Plan) -> Bool {
+  any Clock.now returned now {
+    starts = now + plan.notice()
+    starts - plan.notice() * 2 < until <= starts + plan.notice() + plan.session_length
+  }
+}
+
+// Returns none if the pipe needs no session, or can't have one soon.
+pub fn Link.wish(edit self, tonight: Night) -> Wish? {
+  claim if succeeds and result is some(wish) { is_timely(wish.invitation.session, tonight.plan) }
   claim @row == old @row and @end == old @end and @folder.pipe == old @folder.pipe
-  claim if succeeds and result is some(wish) {
-    wish.row == @row
-      and wish.host == @end
-      and wish.session.pipe == @folder.pipe.name
-      and wish.days_overdue == @folder.pipe.days_overdue
+  claim if succeeds and result is some(Wish { invitation, .. }) {
+    invitation.row == @row
+      and invitation.host == @end
+      and invitation.session.pipe == @folder.pipe.name
+      and invitation.days_overdue == @folder.pipe.days_overdue
   }
 
   // It's marked suspicious when, and only when, the pipe has an unconfirmed leak.
-  claim if succeeds and result is some(wish) {
-    last evidence.standing returned standing and wish.is_suspicious == (standing is :unconfirmed(_))
+  claim if succeeds and result is some(Wish { invitation, .. }) {
+    last evidence.standing returned standing
+      and invitation.is_suspicious == (standing is :unconfirmed(_))
+  }
+
+  // It's worth waiting only for a neighbor that's in a session, and so isn't waiting itself. That
+  // session isn't long over or far from its end, and the neighbor may come to this pipe next.
+  claim if succeeds and result is some(wish) and wish.worth_waiting_until is some(until) {
+    last Night.read_card(_, name, _) returned some(:in_session(ends, next_rows))
+      and name == @neighbor()
+      and ends == until
+      and next_rows.has(@row)
+      and is_near(until, tonight.plan)
   }
 
   // It gives up on a pipe only if that's suspect or clear, by recordings that outlast a power cut.
@@ -83,10 +104,10 @@ pub fn Link.wish(edit self, tonight: Night) -> Invitation? {
 
   if @is_settled { return none }
 
-  // A neighbor saves its recording before it blanks its card, so the card is read first. While it's
-  // still saving, the session looks unfinished, but the pipe's rest keeps it from being repeated.
+  // A neighbor saves its recording before it changes its card, so the card is read first. While
+  // it's still saving, the session looks unfinished, but the pipe's rest keeps off a repeat.
   starts = Clock.now() + tonight.plan.notice()
-  is_neighbor_free = tonight.is_free_for(@neighbor(), starts)
+  neighbors_card = tonight.read_card(@neighbor(), starts)
   attempts = @folder.attempts()
   standing = evidence.standing(attempts)
   if not standing.needs_listening() {
@@ -95,19 +116,31 @@ pub fn Link.wish(edit self, tonight: Night) -> Invitation? {
     return none
   }
 
-  if not is_neighbor_free or not tonight.plan.has_time_for(starts) { return none }
+  if not tonight.plan.has_time_for(starts) { return none }
   setbacks = @setbacks_in_a_row(attempts)
-  if @is_resting(tonight.plan.session_length * setbacks) { return none }
+  rest = tonight.plan.session_length * setbacks
+
+  // A rest that would outlast another session is too long for the neighbor to wait for.
+  if @is_resting(rest - tonight.plan.session_length) { return none }
 
   // A stray file can have the last number that there is.
   number = try (attempts.last()?.number else 0).checked_add(1)
-  Invitation {
+  invitation = Invitation {
     session: Session { pipe: @folder.pipe.name, number, starts },
     demotions: max(setbacks - 1, 0),
     is_suspicious: standing is :unconfirmed(_),
     days_overdue: @folder.pipe.days_overdue,
     row: @row,
     host: @end,
+  }
+
+  card = neighbors_card else return Wish { invitation }
+  if @is_resting(rest) { return Wish { invitation } }
+  Wish {
+    invitation,
+    is_in_reach: true,
+    can_be_sent: card.is_free_for(@row, starts, tonight.plan),
+    worth_waiting_until: card.worth_waiting_until(@row, tonight.plan),
   }
 }
 
@@ -118,7 +151,7 @@ fn Link.setbacks_in_a_row(self, attempts: [Attempt]) -> Int {
     + @lapses.count(number => number > last_useful)
 }
 
-// Demotion only decides between neighbors that are free now. Rests that keep growing also leave
+// Demotion only decides between pipes that can be heard soon. Rests that keep growing also leave
 // gaps, in which two listeners that are out of step can meet.
 fn Link.is_resting(self, rest: Duration) -> Bool {
   @last_try is some(last_try) and Clock.monotonic() < last_try + rest

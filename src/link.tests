@@ -30,6 +30,10 @@ fn from_inn(starts: Moment) -> Invitation {
   Invitation { session, is_suspicious: false, days_overdue: 7, row: 0, host: :to }
 }
 
+fn can_invite(edit own: Link, tonight: Night) -> Bool {
+  own.wish(tonight) is some(wish) and wish.can_be_sent
+}
+
 test "an invitation is open from a notice before its session until that starts" {
   (tonight, own) = new_night(1h)
   (ahead, is_offered) = each((501ms, false), (500ms, true), (1ms, true), (0ms, false))
@@ -43,7 +47,7 @@ test "neither end will have a session that ends after morning" {
   (tonight, link) = new_night(length)
   var own = link
   _card = tonight.post_card("inn")
-  expect (own.wish(tonight) is not none) == fits
+  expect can_invite(edit own, tonight) == fits
 
   _held = own.folder.invite(from_inn(Clock.now() + 500ms))
   expect own.offers(tonight.plan).is_empty() != fits
@@ -53,8 +57,8 @@ test "a busy neighbor is invited if it will have time to answer, and isn't long 
   (tonight, link) = new_night(1h)
   var own = link
   (ends_in, is_invited) = each((438ms, false), (437ms, true), (-499ms, true), (-500ms, false))
-  _card = tonight.post_card("inn", busy_until: Clock.now() + ends_in)
-  expect (own.wish(tonight) is not none) == is_invited
+  _card = tonight.post_card("inn", :in_session(Clock.now() + ends_in, []))
+  expect can_invite(edit own, tonight) == is_invited
 }
 
 test "a damaged invitation is ignored, and doesn't hide a sound one" {
@@ -104,9 +108,9 @@ fn seconds_of_rest(events: [Event]) -> Int {
   _card = tonight.post_card("inn")
   play(edit own, events)
   for seconds in 0..10 {
-    if own.wish(tonight) is not none { return seconds }
+    if can_invite(edit own, tonight) { return seconds }
     _ = tasks.sleep(990ms)
-    expect own.wish(tonight) is none
+    expect not can_invite(edit own, tonight)
     _ = tasks.sleep(10ms)
   }
 
@@ -133,7 +137,7 @@ fn demotions_after(events: [Event]) -> Int? {
   _card = tonight.post_card("inn")
   play(edit own, events)
   _ = tasks.sleep(1m)
-  own.wish(tonight)?.demotions
+  own.wish(tonight)?.invitation.demotions
 }
 
 // A pipe keeps its place for one repeat, and gets it back once it's heard.

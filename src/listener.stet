@@ -1,8 +1,10 @@
 // One listener's night. It invites the neighbor whose pipe is the most urgent, of those that will
-// be free in time, unless a better invitation is waiting for it. It records each session that comes
-// about, and never waits for a lock.
+// be free in time or are worth waiting for, unless a better invitation is waiting for it. It
+// records each session that comes about, and never waits for a lock.
 import system
 import tasks
+import ./agenda { Agenda, Wait, Wish }
+import ./card { Card }
 import ./diary { Diary }
 import ./evidence { Recording }
 import ./held_file { HeldFile }
@@ -15,7 +17,14 @@ import ./plan { Plan }
 import ./sound
 import ./town { Name }
 
-type Listener { tonight: Night, name: Name, links: List<Link>, diary: Diary, card: HeldFile }
+type Listener {
+  tonight: Night,
+  name: Name,
+  links: List<Link>,
+  diary: Diary,
+  card_file: HeldFile,
+  shown: Card = :free,
+}
   claim every own in @links { own.belongs_to(@name, @tonight.plan) }
   claim link.has_every_pipe(@links, @name, @tonight.plan)
 
@@ -84,6 +93,17 @@ pub fn run(take tonight: Night, name: Name) {
     posted == name and has_sat_out(old tonight.plan, name)
   }
 
+  // Its card says that it's in a session only for one that was agreed, and gives that session's
+  // end.
+  claim before Night.post_card(_, _, card) {
+    if card is :in_session(until, _) {
+      length = old tonight.plan.session_length
+      (last PipeFolder.withdraw(_, sent) returned false and until == sent.session.starts + length)
+        or (last PipeFolder.accept(_, offer) returned true
+          and until == offer.session.starts + length)
+    }
+  }
+
   claim before Night.has_card(_, _) { Night.go_on_duty returned _ }
   claim before Diary.book(_, _) { Night.post_card returned _ }
 
@@ -123,8 +143,8 @@ pub fn run(take tonight: Night, name: Name) {
     for session in own.folder.agreed_sessions() { diary.recall(session) }
   }
 
-  card = tonight.post_card(name)
-  var listener = Listener { tonight, name, links, diary, card }
+  card_file = tonight.post_card(name)
+  var listener = Listener { tonight, name, links, diary, card_file }
   while listener.has_work() { listener.take_turn() }
 }
 
@@ -152,6 +172,13 @@ fn Listener.take_turn(edit self) {
       and after Listener.pause returned _ { Listener.offers called }
   }
 
+  // Its agenda is drawn up once, from what its links have just told it.
+  claim before agenda.draw_up(wishes) {
+    not agenda.draw_up called and not Listener.pause called and every wish in wishes {
+      any Link.wish returned some(told) { told == wish }
+    }
+  }
+
   // It accepts only the offer that was picked, and invites only if its own beat every offer.
   claim before PipeFolder.accept(_, offer) {
     last invitations.pick returned picked and picked == offer
@@ -161,7 +188,11 @@ fn Listener.take_turn(edit self) {
     not PipeFolder.invite called and last invitations.pick(own, _) returned none and own == sent
   }
 
-  // It pauses only if there's nothing to pick over what it has out, or no room for what was picked.
+  // `run` claims this too, and its proof needs it here.
+  claim before PipeFolder.accept(folder, offer) { folder.pipe.name == offer.session.pipe }
+
+  // It pauses only if there's nothing to pick over what it has out or is standing idle for, or no
+  // room for what was picked.
   claim before Listener.pause(_) {
     (after Listener.pause returned _ { invitations.pick called })
       and (last Diary.book returned false or is_right_to_wait())
@@ -186,33 +217,44 @@ fn Listener.take_turn(edit self) {
     after PipeFolder.invite(_, sent) returned _ { PipeFolder.withdraw(_, sent) returned _ }
   }
 
-  var wishes = List<Invitation>()
+  var wishes = List<Wish>()
   for edit own in @links {
-    invariant every wish in wishes { link.is_timely(wish.session, @tonight.plan) }
-    invariant every wish in wishes { invitations.is_sent_by(wish, @name, @tonight.plan.pipes) }
+    invariant every wish in wishes { link.is_timely(wish.invitation.session, @tonight.plan) }
+    invariant every wish in wishes {
+      invitations.is_sent_by(wish.invitation, @name, @tonight.plan.pipes)
+    }
 
-    if own.wish(@tonight) is some(wish) and @diary.has_room_for(wish.session) { wishes.push(wish) }
+    if own.wish(@tonight) is some(wish) and @diary.has_room_for(wish.invitation.session) {
+      wishes.push(wish)
+    }
   }
+
+  Agenda { choices, wait, next_rows } = agenda.draw_up(wishes)
 
   // There's no need to invite a neighbor to a pipe that it has already offered.
   offers = @offers()
-  wishes.retain(wish => not offers.any(offer => offer.row == wish.row))
-
-  favorite = invitations.best(wishes)
+  favorite = invitations.best(choices.filter(own => not offers.any(offer => offer.row == own.row)))
   if invitations.pick(favorite, offers) is some(offer) {
-    @join(offer)
-  } else if favorite is some(invitation) {
-    @host(invitation)
-  } else {
+    @join(offer, next_rows)
+  } else if wait is some(Wait { row, until }) and favorite?.row == row {
+    @show(:standing_idle(until, next_rows))
     @pause()
+  } else {
+    @show(:free)
+    if favorite is some(invitation) { @host(invitation, next_rows) } else { @pause() }
   }
 }
 
 spec fn is_right_to_wait() -> Bool {
   last invitations.pick(own, _) returned none and match own {
-    some(mine) => PipeFolder.invite(_, mine) returned _ and not PipeFolder.withdraw called
+    some(mine) => (PipeFolder.invite(_, mine) returned _ and not PipeFolder.withdraw called)
+      or (not PipeFolder.invite called and is_waited_for(mine))
     none => not PipeFolder.invite called
   }
+}
+
+spec fn is_waited_for(invitation: Invitation) -> Bool {
+  last agenda.draw_up returned drawn and drawn.wait is some(wait) and wait.row == invitation.row
 }
 
 spec fn is_on_map(offer: Invitation, plan: Plan) -> Bool {
@@ -243,17 +285,27 @@ fn Listener.offers(self) -> List<Invitation> {
 
 fn Listener.pause(self) { _ = tasks.sleep(@tonight.plan.poll_interval()) }
 
+fn Listener.show(edit self, card: Card) {
+  if card == @shown { return }
+  @card_file = @tonight.post_card(@name, card)
+  @shown = card
+}
+
 fn Listener.link_for(self, invitation: Invitation) -> edit Link {
   @links.first_where(own => own.row == invitation.row)
     else panic("an invitation is for one of the listener's own pipes")
 }
 
-fn Listener.join(edit self, offer: Invitation) {
+fn Listener.join(edit self, offer: Invitation, next_rows: [Size]) {
   if not @diary.book(offer.session) { return @pause() }
-  if @link_for(offer).folder.accept(offer) { @attend(offer) } else { @diary.cancel(offer.session) }
+  if @link_for(offer).folder.accept(offer) {
+    @attend(offer, next_rows)
+  } else {
+    @diary.cancel(offer.session)
+  }
 }
 
-fn Listener.host(edit self, invitation: Invitation) {
+fn Listener.host(edit self, invitation: Invitation, next_rows: [Size]) {
   if not @diary.book(invitation.session) { panic("a wish is only made if there's room for it") }
   _held = @link_for(invitation).folder.invite(invitation)
   @wait_for_answer(invitation)
@@ -262,16 +314,17 @@ fn Listener.host(edit self, invitation: Invitation) {
   if @link_for(invitation).folder.withdraw(invitation) {
     @diary.cancel(invitation.session)
   } else {
-    @attend(invitation)
+    @attend(invitation, next_rows)
   }
 }
 
 // Waits until the guest stops being free, which it does when it joins this session or another, or
 // until a better invitation arrives or this one lapses.
 fn Listener.wait_for_answer(edit self, invitation: Invitation) {
-  (guest, starts) = (copy @link_for(invitation).neighbor(), invitation.session.starts)
+  guest = copy @link_for(invitation).neighbor()
   deadline = Clock.monotonic() + @tonight.plan.notice()
-  while @tonight.is_free_for(guest, starts) and invitations.pick(invitation, @offers()) is none {
+  while @tonight.is_free_for(guest, invitation)
+      and invitations.pick(invitation, @offers()) is none {
     if Clock.monotonic() >= deadline {
       return @link_for(invitation).note_lapse(invitation.session.number)
     }
@@ -280,9 +333,9 @@ fn Listener.wait_for_answer(edit self, invitation: Invitation) {
   }
 }
 
-fn Listener.attend(edit self, invitation: Invitation) {
+fn Listener.attend(edit self, invitation: Invitation, next_rows: [Size]) {
   ends = invitation.session.starts + @tonight.plan.session_length
-  @card = @tonight.post_card(@name, busy_until: ends)
+  @show(:in_session(ends, next_rows))
   (own, session, plan) = (@link_for(invitation), invitation.session, @tonight.plan)
   about = "session {session.number} of {session.pipe} with {own.neighbor()}"
   if microphone.listen_through(session.starts, plan.session_length) {
@@ -294,7 +347,19 @@ fn Listener.attend(edit self, invitation: Invitation) {
   }
 
   @link_for(invitation).note_session()
-  @card = @tonight.post_card(@name)
+  @show(:free)
+  @wait_for_partner(@link_for(invitation).neighbor(), ends)
+}
+
+// Gives the other end a moment to save, since what the session heard decides which pipe is next.
+// It's brief, and looks often, so that invitations that came during the session are still open.
+fn Listener.wait_for_partner(self, partner: Name, ends: Moment) {
+  notice = @tonight.plan.notice()
+  deadline = Clock.monotonic() + notice / 2
+  while @tonight.read_card(partner, ends) is some(:in_session(until, _)) and until == ends {
+    if Clock.monotonic() >= deadline { return }
+    _ = tasks.sleep(notice / 64)
+  }
 }
 
 fn Listener.say(self, news: Str) { Log.line(system.unquoted_line("{@name}: {news}")) }

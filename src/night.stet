@@ -2,13 +2,15 @@
 //
 //     plan.json              the map and the settings
 //     listeners/NAME.lock    locked while that listener runs, to keep out a second copy of it
-//     listeners/NAME.free    its card, which is blank, or says when the session that it's in ends
+//     listeners/NAME.free    its card, which says whether it's free (see card.stet)
 //     pipes/NAME/            a pipe's invitations and sessions (see pipe_folder.stet)
 import error
 import file_trees
 import io
 import json
+import ./card { Card }
 import ./held_file { HeldFile }
+import ./invitations { Invitation }
 import ./pipe_folder { PipeFolder }
 import ./plan { Plan }
 import ./town { Name, Pipe }
@@ -65,21 +67,23 @@ pub fn Night.go_on_duty(self, name: Name) -> io.Lock {
   }
 }
 
-pub fn Night.post_card(self, name: Name, busy_until: Moment? = none) -> HeldFile {
-  message = if busy_until is some(ends) { json.encode(ends) } else { "" }
-  held_file.post("{@folder}/listeners", "{name}.free", message)
+pub fn Night.post_card(self, name: Name, card: Card = :free) -> HeldFile {
+  held_file.post("{@folder}/listeners", "{name}.free", json.encode(card))
 }
 
 // A card stays after its listener has gone, though nobody holds it then.
 pub fn Night.has_card(self, name: Name) -> Bool { io.exists(@card_path(name)) }
 
-// Whether the listener is free, or will be in time to accept a session that starts then. One that's
-// a whole notice late in leaving its session may be frozen, so it isn't counted on.
-pub fn Night.is_free_for(self, name: Name, starts: Moment) -> Bool {
-  card = held_file.read(@card_path(name)) else return false
-  if card.is_empty() { return true }
-  busy_until = json.decode<Moment>(card) catch _ { return false }
-  starts - @plan.notice() * 2 < busy_until <= starts - @plan.poll_interval()
+// Returns none if the listener can't be counted on for a session that starts a notice from now.
+pub fn Night.read_card(self, name: Name, starts: Moment) -> Card? {
+  message = try held_file.read(@card_path(name))
+  card = json.decode<Card>(message) catch _ { return none }
+  if card.is_current(starts, @plan) { card } else { none }
+}
+
+pub fn Night.is_free_for(self, name: Name, invitation: Invitation) -> Bool {
+  starts = invitation.session.starts
+  @read_card(name, starts) is some(card) and card.is_free_for(invitation.row, starts, @plan)
 }
 
 fn Night.card_path(self, name: Name) -> Path { "{@folder}/listeners/{name}.free" }

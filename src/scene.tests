@@ -74,6 +74,8 @@ fn expect_no_overlap(pipes: [town.Pipe], session_length: Duration) {
   for name in town.listeners(pipes) {
     own = pipes.filter(pipe => pipe.from == name or pipe.to == name).map(pipe => pipe.name)
     attended = all.filter(session => own.has(session.pipe))
-    for at in 1..attended.size { expect attended[at].starts - attended[at - 1].starts >= session_length }
+    for at in 1..attended.size {
+      expect attended[at].starts - attended[at - 1].starts >= session_length
+    }
   }
 }
