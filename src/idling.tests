@@ -1,6 +1,10 @@
 // Standing idle for a busy neighbor: when a listener has to, and what that mustn't cost.
+import json
 import server/scenarios { HostProcess, wait }
-import ./scene { expect_all_to_finish, listed_as, sessions, start_listeners, with_night }
+import ./invitations { Invitation }
+import ./scene {
+  expect_all_to_finish, files_ending_in, listed_as, sessions, start_listeners, with_night,
+}
 
 with scenarios
 
@@ -88,5 +92,46 @@ test "while a pipe is the most urgent at both ends, each starts at most one sess
     }
 
     expect_main_to_lose_one_turn_at_most(main.session_count, since)
+  })
+}
+
+type RivalCount = Int where 1 <= it <= 4
+
+test "a pipe that has waited behind more urgent ones at one end keeps its place at the other" (
+  rival_count: RivalCount,
+  lag_percent: LagPercent,
+  is_b_busy: Bool,
+) {
+  rivals = List.filled_by(rival_count, at => "rival{at}")
+  rows = streets(8, quiet).lines().filter(row => is_b_busy or row.starts_with("a")).join("\n")
+    + rivals.map(name => "\n{name},a,{name},999,{quiet}").join("")
+  with_night(rows + "\nmain,a,b,900,40,5,0,0", 16s, () => {
+    _ = start_listeners(rivals.map(name => name[..]))
+    junctions = start_junctions(8, 10ms * lag_percent)
+    var since = Clock.now()
+    expect_all_to_finish(junctions)
+    for session in sessions() {
+      if session.pipe.starts_with("rival") { since = max(since, session.starts + 1s) }
+    }
+
+    expect_main_to_lose_one_turn_at_most(2, since)
+  })
+}
+
+test "a listener whose neighbor's invitations lapsed on it still takes their urgent pipe first" {
+  with_night("main,a,b,900,40,5,0,0\na0,a,a0,0,{quiet}", 1m, () => {
+    frozen = start_listeners(["a"])[0]
+    wait(500ms)
+    frozen.signal(:stop)
+    _ = start_listeners(["b"])
+
+    // Two of b's invitations have lapsed by now, so the one that it has out is demoted.
+    wait(4300ms)
+    expect files_ending_in(".invitation").any(sent => json.decode<Invitation>(sent).demotions == 1)
+    _ = start_listeners(["a0"])
+    wait(100ms)
+    frozen.signal(:cont)
+    wait(10s)
+    expect sessions().map(session => session.pipe) == ["main", "main", "a0"]
   })
 }
