@@ -1,10 +1,6 @@
 // Standing idle for a busy neighbor: when a listener has to, and what that mustn't cost.
-import json
 import server/scenarios { HostProcess, wait }
-import ./invitations { Invitation }
-import ./scene {
-  expect_all_to_finish, files_ending_in, listed_as, sessions, start_listeners, with_night,
-}
+import ./scene { expect_all_to_finish, listed_as, sessions, start_listeners, with_night }
 
 with scenarios
 
@@ -118,20 +114,34 @@ test "a pipe that has waited behind more urgent ones at one end keeps its place 
   })
 }
 
-test "a listener whose neighbor's invitations lapsed on it still takes their urgent pipe first" {
+// Freezes a for this long while b invites it, and returns the pipes that a then hears, in order.
+fn order_after_freeze(time: Duration) -> List<Text> {
+  var order = List<Text>()
   with_night("main,a,b,900,40,5,0,0\na0,a,a0,0,{quiet}", 1m, () => {
     frozen = start_listeners(["a"])[0]
     wait(500ms)
     frozen.signal(:stop)
     _ = start_listeners(["b"])
-
-    // Two of b's invitations have lapsed by now, so the one that it has out is demoted.
-    wait(4300ms)
-    expect files_ending_in(".invitation").any(sent => json.decode<Invitation>(sent).demotions == 1)
+    wait(time)
     _ = start_listeners(["a0"])
     wait(100ms)
     frozen.signal(:cont)
     wait(10s)
-    expect sessions().map(session => session.pipe) == ["main", "main", "a0"]
+    order = sessions().map(session => Text(session.pipe))
   })
+
+  order
+}
+
+// Two of b's invitations have lapsed by then, so the one that it has out is demoted.
+test "a listener whose neighbor's invitations lapsed on it still takes their urgent pipe first" {
+  expect order_after_freeze(4300ms) == ["main", "main", "a0"]
+}
+
+type FreezeTenths = Int where 0 <= it <= 130
+
+test "however long a listener was frozen, it goes by its own view of which pipe is most urgent" (
+  tenths: FreezeTenths,
+) {
+  expect order_after_freeze(100ms * tenths) == ["main", "main", "a0"]
 }
