@@ -24,6 +24,12 @@ pub fn Invitation.outranks(self, other: Invitation) -> Bool {
   @host is :from and other.host is :to
 }
 
+// There's no need to invite a neighbor to a pipe that it has already offered, unless the offer
+// ranks it too low. Each end counts only its own lapses, so the two can differ.
+pub fn Invitation.replaces(self, own: Invitation) -> Bool {
+  @row == own.row and @demotions <= own.demotions
+}
+
 pub fn best(candidates: [Invitation]) -> Invitation? {
   claim (result is none) == candidates.is_empty()
   claim if result is some(chosen) {

@@ -231,9 +231,8 @@ fn Listener.take_turn(edit self) {
 
   Agenda { choices, wait, next_rows } = agenda.draw_up(wishes)
 
-  // There's no need to invite a neighbor to a pipe that it has already offered.
   offers = @offers()
-  favorite = invitations.best(choices.filter(own => not offers.any(offer => offer.row == own.row)))
+  favorite = invitations.best(choices.filter(own => not offers.any(offer => offer.replaces(own))))
   if invitations.pick(favorite, offers) is some(offer) {
     @join(offer, next_rows)
   } else if wait is some(Wait { row, until }) and favorite?.row == row {
