@@ -1,6 +1,9 @@
 // Standing idle for a busy neighbor: when a listener has to, and what that mustn't cost.
-import server/scenarios { HostProcess, wait }
-import ./scene { expect_all_to_finish, listed_as, sessions, start_listeners, with_night }
+import unix
+import server/scenarios { HostProcess, move_clock, wait }
+import ./scene {
+  expect_all_to_finish, files_ending_in, listed_as, sessions, start_listeners, with_night,
+}
 
 with scenarios
 
@@ -49,11 +52,11 @@ fn expect_main_to_lose_one_turn_at_most(session_count: Size, since: Moment) {
   }
 }
 
-// How main sounds, and for how many sessions it stays as urgent as it was.
-table Main | readings: Str | session_count: Size {
-  sound    | quiet         | 1
-  leaky    | "40,5,0,0"    | 2
-  drowned  | noisy         | 2
+// How a pipe sounds, for how many sessions it stays as urgent as it was, and where it ends up.
+table Sounds | readings: Str | session_count: Size | heading: Str {
+  sound      | quiet         | 1                   | "Clear"
+  leaky      | "40,5,0,0"    | 2                   | "Suspect"
+  drowned    | noisy         | 2                   | "Unheard"
 }
 
 // A pipe from a that's more overdue than main.
@@ -66,10 +69,10 @@ table Rival | row: Str {
 type StreetCount = Int where 0 <= it <= 4
 type LagPercent = Int where 0 <= it <= 200  // Of a session.
 
-test "while a pipe is the most urgent at both ends, each starts at most one session before it" (
+fn check_turns(
   street_count: StreetCount,
   lag_percent: LagPercent,
-  main: Main,
+  main: Sounds,
   rival: Rival,
   are_streets_noisy: Bool,
   has_long_sessions: Bool,
@@ -89,6 +92,21 @@ test "while a pipe is the most urgent at both ends, each starts at most one sess
 
     expect_main_to_lose_one_turn_at_most(main.session_count, since)
   })
+}
+
+test "while a pipe is the most urgent at both ends, each starts at most one session before it" (
+  street_count: StreetCount,
+  lag_percent: LagPercent,
+  main: Sounds,
+  rival: Rival,
+  are_streets_noisy: Bool,
+  has_long_sessions: Bool,
+) {
+  check_turns(street_count, lag_percent, main, rival, are_streets_noisy, has_long_sessions)
+}
+
+test "a spoiled session's repeat loses one turn at most, even behind a dead listener's pipe" {
+  check_turns(2, 23, :drowned, :dead, are_streets_noisy: false, has_long_sessions: true)
 }
 
 type RivalCount = Int where 1 <= it <= 4
@@ -144,4 +162,87 @@ test "however long a listener was frozen, it goes by its own view of which pipe 
   tenths: FreezeTenths,
 ) {
   expect order_after_freeze(100ms * tenths) == ["main", "main", "a0"]
+}
+
+table Mishap | signal: unix.SignalKind {
+  killed     | :kill
+  frozen     | :stop
+}
+
+type MishapTenths = Int where 0 <= it <= 60
+
+// Sounds is never quiet, and is the most urgent at both ends until it has failed twice.
+test "whatever befalls the neighbor that a listener waits for, its other pipes are heard in time" (
+  lag_percent: LagPercent,
+  mishap: Mishap?,
+  tenths_to_mishap: MishapTenths,
+  is_clock_set_back: Bool,
+) {
+  with_night("main,a,b,900,{noisy}\n" + streets(3, quiet), 1m, () => {
+    junctions = start_junctions(3, 10ms * lag_percent)
+    wait(100ms * tenths_to_mishap)
+    if mishap is some(what) { junctions[1].signal(what.signal) }
+    if is_clock_set_back { move_clock(-1h) }
+
+    // A turn for each street and one that the clock spoils, and two for each of main's two tries.
+    wait(1600ms * 8)
+    for street in ["a0", "a1", "a2"] { expect listed_as("Clear").has(street) }
+  })
+}
+
+type FewDays = Int where 0 <= it <= 2  // So that pipes often tie.
+type Ring = List<(FewDays, Sounds, LagPercent)> where 3 <= it.size <= 6
+
+test "a circle of listeners that are out of step is never left standing idle" (ring: Ring) {
+  var rows = ""
+  for at, (days, sounds, _) in ring {
+    rows.add("p{at},n{at},n{(at + 1) % ring.size},{days},{sounds.readings}\n")
+  }
+
+  // That's time enough to hold the sessions one by one, after the last listener has started.
+  with_night(rows, (2s + 1600ms * 2) * ring.size, () => {
+    var listeners = List<HostProcess>()
+    for at, (_, _, lag_percent) in ring {
+      wait(10ms * lag_percent)
+      listeners.append(start_listeners(["n{at}"]))
+    }
+
+    expect_all_to_finish(listeners)
+    for at, (_, sounds, _) in ring { expect listed_as(sounds.heading).has("p{at}") }
+  })
+}
+
+test "a listener gives its partner a moment to save a leak, and goes on without it after that" {
+  (freeze, next) = each((200ms, "main"), (5s, "old"))
+  with_night("main,a,b,0,40,5,0,0\nold,a,c,90,{quiet}", 1m, () => {
+    ends = start_listeners(["a", "b"])
+    wait(1s)
+    _ = start_listeners(["c"])
+    wait(sessions()[0].starts + 950ms - Clock.now())
+    ends[1].signal(:stop)
+    wait(freeze)
+    ends[1].signal(:cont)
+    wait(1s)
+    expect sessions() is [first, second, ..]
+      and second.pipe == next
+      and second.starts - first.starts < 2s
+  })
+}
+
+test "nobody invites a listener that's standing idle for a more urgent pipe" {
+  with_night("main,a,b,900,{quiet}\n" + streets(2, quiet), 1m, session_length: 8s, () => {
+    _ = start_junctions(2, 5s)
+    wait(600ms)  // Now b has found a in a session, which has over 4s to go.
+    for _ in 0..20 {
+      expect files_ending_in(".invitation").is_empty() and sessions().size == 1
+      wait(100ms)
+    }
+  })
+}
+
+test "a listener doesn't stand idle for a session that wouldn't fit before morning" {
+  with_night("main,a,b,900,{quiet}\n" + streets(2, quiet), 3200ms, () => {
+    expect_all_to_finish(start_junctions(2, 600ms))
+    expect listed_as("Clear") == ["a0", "a1", "b0"]
+  })
 }

@@ -3,6 +3,7 @@ import json
 import sim
 import system { FakeDisk }
 import tasks
+import ./card { Card }
 import ./evidence { Recording }
 import ./held_file
 import ./night
@@ -59,6 +60,35 @@ test "a busy neighbor is invited if it will have time to answer, and isn't long 
   (ends_in, is_invited) = each((438ms, false), (437ms, true), (-499ms, true), (-500ms, false))
   _card = tonight.post_card("inn", :in_session(Clock.now() + ends_in, []))
   expect can_invite(edit own, tonight) == is_invited
+}
+
+fn is_waited_for(card: Card, night_length: Duration = 1h) -> Bool {
+  (tonight, link) = new_night(night_length)
+  var own = link
+  _card = tonight.post_card("inn", card)
+  own.wish(tonight)?.worth_waiting_until is not none
+}
+
+test "a neighbor is worth waiting for only in a session after which it may come to their pipe" {
+  soon = Clock.now() + 1s
+  (card, is_worth_it) = each(
+    (Card.in_session(soon, [3, 0]), true),
+    (Card.in_session(soon, [3]), false),
+    (Card.standing_idle(soon, [0]), false),
+    (Card.free, false),
+  )
+
+  expect is_waited_for(card) == is_worth_it
+}
+
+test "a neighbor isn't waited for if it's a notice late, or its session ends too far ahead" {
+  (ends_in, is_worth_it) = each((-500ms, false), (-499ms, true), (2s, true), (2001ms, false))
+  expect is_waited_for(:in_session(Clock.now() + ends_in, [0])) == is_worth_it
+}
+
+test "a neighbor is waited for only if a notice and a session still fit afterward" {
+  (night_length, is_worth_it) = each((2500ms, true), (2499ms, false))
+  expect is_waited_for(:in_session(Clock.now() + 1s, [0]), night_length) == is_worth_it
 }
 
 test "a damaged invitation is ignored, and doesn't hide a sound one" {
@@ -129,6 +159,17 @@ test seconds_of_rest {
   [:spoiled, :leak, :spoiled]     => 1
   [:lapse, :leak, :lapse]         => 1
   [:lapse, :lapse, :spoiled]      => 3
+}
+
+test "a resting pipe is out of reach, and is wished for only in the last session's length of that" {
+  (tonight, link) = new_night(1h)
+  var own = link
+  _card = tonight.post_card("inn", :in_session(Clock.now() + 2s, [0]))
+  play(edit own, [:spoiled, :lapse])
+  _ = tasks.sleep(990ms)
+  expect own.wish(tonight) is none
+  _ = tasks.sleep(10ms)
+  expect own.wish(tonight) is some(Wish { is_in_reach: false, worth_waiting_until: none, .. })
 }
 
 fn demotions_after(events: [Event]) -> Int? {
