@@ -105,8 +105,18 @@ Each proof is about one process. That the processes fit together, through the fi
 **Urgent pipes first**
 - Proved of the rule for ranking: it chooses the invitation that's demoted least, and among those a
   suspicious pipe, and then the most overdue.
-- Only tested: counting a pipe's demotions, and that listeners do invite in that order. A pipe between
-  two busy junctions is tested only while they're less than a notice out of step.
+- Only tested: counting a pipe's demotions, and that listeners do invite in that order.
+
+**Standing idle**
+- Proved: a listener pauses in place of sending an invitation only for the most urgent of its pipes
+  that are in reach, and only if it has just read a card which says that the neighbor is in a session
+  and may come to that pipe next. That session's end is less than a notice past, and at most two
+  notices and a session ahead. A card says so only of a session that was agreed, so a listener never
+  stands idle for another that is.
+- Proved of the rule for a turn: it does wait for such a pipe, and it lists a pipe for the card
+  exactly when none in reach is more urgent.
+- Only tested: which pipes are in reach, that the most urgent pipe loses at most one turn at each end,
+  the short wait for a partner to save, and that a 12 by 12 grid keeps four fifths of its sessions.
 
 **Both ends, same session**
 - Proved: given a session's recordings, it gets a result exactly when there's one of it from each
@@ -142,8 +152,8 @@ Each proof is about one process. That the processes fit together, through the fi
 - Proved: a listener counts a pipe as settled only if it's suspect or clear, and it has synced that
   pipe's folder.
 - Only tested: that such trouble doesn't keep other pipes from being heard, how long a pipe rests,
-  what outlasts a power cut, and all that `run` does. A junction whose neighbors have no other work
-  needs time for two tries at each of its pipes. Two busy junctions can need far more (NOTES.md).
+  what outlasts a power cut, a pipe that runs out of session numbers, and all that `run` does. A
+  junction needs time for two tries at each of its pipes, and for any idling before them.
 
 The tests run on a simulated machine, with kills, freezes, power cuts, disk faults and a clock that
 jumps. The scripts in test/ use real processes, with kills and freezes, and a town of 400 listeners.
