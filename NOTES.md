@@ -29,7 +29,8 @@
   session wouldn't fit before morning.
 - Idling may cost a 12 by 12 grid, in a night too short to hear it all, at most a fifth of the
   sessions that it would hold without.
-- After a session, a listener gives the other end up to half a notice to save, before it chooses again.
+- After a session, a listener gives the other end up to half a notice to save, and then chooses
+  its next pipe.
 - A listener leaves when all its pipes are suspect or clear, or when no more sessions fit before
   morning. Until then it waits for a missing neighbor.
 - No session is proposed or accepted that would end after morning.

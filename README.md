@@ -108,15 +108,16 @@ Each proof is about one process. That the processes fit together, through the fi
 - Only tested: counting a pipe's demotions, and that listeners do invite in that order.
 
 **Standing idle**
-- Proved: a listener pauses in place of sending an invitation only for the most urgent of its pipes
-  that are in reach, and only if it has just read a card which says that the neighbor is in a session
-  and may come to that pipe next. That session's end is less than a notice past, and at most two
-  notices and a session ahead. A card says so only of a session that was agreed, so a listener never
-  stands idle for another that is.
-- Proved of the rule for a turn: it does wait for such a pipe, and it lists a pipe for the card
-  exactly when none in reach is more urgent.
-- Only tested: which pipes are in reach, that the most urgent pipe loses at most one turn at each end,
-  the short wait for a partner to save, and that a 12 by 12 grid keeps four fifths of its sessions.
+- Proved of the rule for a turn: of the pipes that it's given, it waits for just the most urgent one
+  in reach, if that's worth waiting for. It lists a pipe for the card exactly when none in reach is
+  more urgent.
+- Proved of a running listener: it holds back the invitation that it chose only if that rule says to
+  wait. A pipe is worth waiting for only if the neighbor's card, just read, lists it and says that the
+  neighbor is in a session. That session's end is less than a notice past, and at most two notices and
+  a session ahead. A listener posts such a card only for a session that was agreed.
+- Only tested: that the card is changed afterward, so that nobody waits for a listener that's waiting
+  itself. So are which pipes are in reach, that the most urgent pipe loses at most one turn at each
+  end, the short wait for a partner to save, and that a 12 by 12 grid keeps four fifths of its sessions.
 
 **Both ends, same session**
 - Proved: given a session's recordings, it gets a result exactly when there's one of it from each
