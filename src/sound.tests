@@ -20,6 +20,11 @@ test "a tap never makes a leak sound quiet" (place: Percent, size: LeakSize, see
   expect finding_on(pipe, seed, 1) is :leak(_)
 }
 
+test "a leak and a tap that mask each other aren't taken for quiet" {
+  pipe = Pipe { ..sound_pipe, leak_at: 54, leak_size: 3, taps: 100 }
+  expect finding_on(pipe, -24951819, 1) is :leak(_)
+}
+
 test "traffic spoils a session" (seed: Int) {
   pipe = Pipe { ..sound_pipe, leak_at: 40, leak_size: 9, traffic: 100 }
   expect finding_on(pipe, seed, 1) == :traffic
