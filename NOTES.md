@@ -11,6 +11,8 @@
    A suspect pipe is listed as disputed exactly when some session disagrees with it.
 
 ## Other rules
+- A session hears a leak if its strongest place has a strength of 30, or its two strongest add up to
+  50, as when a leak and a tap mask each other.
 - Two sessions agree when both hear a leak, at most 2% of the pipe's length apart.
 - A session disagrees with a suspect pipe if it was quiet, or heard a leak more than 2% from both of
   the two that agreed. One that was spoiled or unfinished doesn't. A disputed pipe is still suspect,

@@ -19,6 +19,7 @@ const traffic_level = 2000
 
 const loudest_usable = 200  // Anything louder drowns out a leak.
 const weakest_leak = 30     // Hiss alone has a strength of 0, give or take 5.
+const weakest_pair = 50     // A leak and a tap mask each other, so their strengths are added.
 
 // `strength` is how well the two recordings match at that place, where 100 is perfectly.
 pub data Leak { place: Percent, strength: Int }
@@ -79,14 +80,16 @@ pub fn correlate(from: Samples, to: Samples) -> Finding {
 
   if is_drowned_out(from) or is_drowned_out(to) { return :traffic }
 
-  var best = Leak { place: 0, strength: 0 }
+  var best = Leak { place: 0, strength: 0 }, runner_up = 0
   for place in 0..=100 {
     (from_delay, to_delay) = (delay(place, :from), delay(place, :to))
     strength = likeness(from[from_delay..][..compared], to[to_delay..][..compared])
+    runner_up = max(runner_up, min(strength, best.strength))
     if strength > best.strength { best = Leak { place, strength } }
   }
 
-  if best.strength >= weakest_leak { :leak(best) } else { :quiet }
+  is_heard = best.strength >= weakest_leak or best.strength + runner_up >= weakest_pair
+  if is_heard { :leak(best) } else { :quiet }
 }
 
 fn is_drowned_out(samples: [i16]) -> Bool {
