@@ -9,6 +9,12 @@
    Standing idle never lets one do so.
 6. The morning's report lists every pipe once, and never calls a pipe clear that wasn't heard.
    A suspect pipe is listed as disputed exactly when some session disagrees with it.
+7. Going on from a night loses no session and counts none twice. Until tonight's first session, a
+   pipe that carries over is in the same section as in the earlier report, unless it's mended or due.
+8. A forgotten session never counts again. A pipe that was mended or fell due is unheard until a
+   later session hears it.
+9. If `plan` is killed or the power fails, its folder holds either the whole new night, or nothing
+   that `run` or `report` accepts.
 
 ## Other rules
 - A session hears a leak if its strongest place has a strength of 30, or its two strongest add up to
@@ -22,7 +28,8 @@
   unconfirmed, apart from both the suspect pipes and the unheard ones.
 - Suspicious pipes are the most urgent, and then those with the most days overdue.
 - A pipe that keeps failing keeps its place for one repeat. After two or more setbacks in a row, it
-  goes behind every pipe that has had fewer, even if it's suspicious.
+  goes behind every pipe that has had fewer, even if it's suspicious. Only tonight's setbacks count,
+  here and for its rests.
 - While a pipe is the most urgent at both of its ends, each end starts at most one other session
   before each of that pipe's. A pipe doesn't count as urgent while it rests, or while its other end
   is missing, dead or frozen.
@@ -43,8 +50,9 @@
   can't be under 100ms.
 - A pipe rests for one session's length for each setback in a row: a session that was spoiled or
   unfinished, or an invitation that lapsed. There's no limit on repeats but morning.
-- A pipe whose folder has a session with the largest possible number gets no more sessions. Unless
-  it's suspect or clear, its listeners stay until morning, as they do for a missing neighbor.
+- A pipe that has had a session with the largest possible number gets no more sessions, on later
+  nights too, even if it's mended. Unless it's suspect or clear, its listeners stay until morning, as
+  they do for a missing neighbor.
 - A restarted listener first sits out an invitation's notice and one session. If no session would
   fit after that, it leaves at once. After a power cut, which ends every session, it might not
   sit out at all. It also keeps clear of every session that it agreed to before.
@@ -65,3 +73,21 @@
   the clock was set past morning. Its listeners die with it, and running it again carries on the
   same night.
 - The night's folder has to be on a local disk, and its listeners run as one user.
+
+## Other rules, from one night to the next
+- Only the night just before is compared with the map. A pipe that was off the map for a night, or
+  whose `from` and `to` were swapped, is new, and its sessions are numbered from 1.
+- A pipe that carries over never uses a session number again, even that of a session that was
+  unfinished or forgotten. A file in tonight's folder with such a number is ignored.
+- Earlier sessions carry over as they were judged when `plan` read them. One that was unfinished, or
+  had a damaged recording, stays unfinished. If a recording can't be read at all, nothing is planned.
+- A figure for days overdue has changed if it differs from the one on the earlier night's map,
+  whatever the count had reached. The count stops at the largest figure that a map can give.
+- Mending a pipe doesn't change its days overdue. A mended pipe that's also due is 0 days overdue, like
+  any that's due. Mending a new pipe does nothing.
+- A suspect or unconfirmed pipe is left behind if its ends have changed, too. It's named even if it's
+  mended.
+- A listener that's frozen, or sitting out after a restart, is still running. One that starts just as
+  `plan` looks at it waits for that look to end, and isn't refused.
+- `plan` refuses a folder that's inside the earlier night's, since that would change the earlier
+  night, and deleting it would take the new one along.
