@@ -124,7 +124,7 @@ pub fn Link.wish(edit self, tonight: Night) -> Wish? {
   if @is_resting(rest - tonight.plan.session_length) { return none }
 
   // A stray file can have the last number that there is.
-  number = try (attempts.last()?.number else 0).checked_add(1)
+  number = try (@folder.past.highest_with(attempts) else 0).checked_add(1)
   invitation = Invitation {
     session: Session { pipe: @folder.pipe.name, number, starts },
     demotions: max(setbacks - 1, 0),
@@ -144,10 +144,11 @@ pub fn Link.wish(edit self, tonight: Night) -> Wish? {
   }
 }
 
-// Counts the wasted sessions and lapsed invitations since the pipe was last heard.
+// Counts tonight's wasted sessions and lapsed invitations since the pipe was last heard.
 fn Link.setbacks_in_a_row(self, attempts: [Attempt]) -> Int {
   last_useful = attempts.last_where(attempt => not attempt.is_wasted())?.number else 0
-  attempts.count(attempt => attempt.number > last_useful)
+  tonights = attempts.filter(attempt => @folder.past.leaves_free(attempt.number))
+  tonights.count(attempt => attempt.number > last_useful)
     + @lapses.count(number => number > last_useful)
 }
 

@@ -7,7 +7,8 @@ import ./card { Card }
 import ./evidence { Recording }
 import ./held_file
 import ./night
-import ./sound
+import ./past { Past }
+import ./sound { Leak }
 import ./town { Pipe }
 
 with Fs, Disk, FileInfo, FileControl = FakeDisk.new(), Clock = FakeClock.new()
@@ -15,9 +16,10 @@ with Fs, Disk, FileInfo, FileControl = FakeDisk.new(), Clock = FakeClock.new()
 const pipe = Pipe { name: "high", from: "mill", to: "inn", days_overdue: 7 }
 
 // Its sessions last a second. Returns it with mill's view of its one pipe.
-fn new_night(length: Duration) -> (Night, Link) {
+fn new_night(length: Duration, past: Past = Past {}) -> (Night, Link) {
   sim.set_max_delay(0ms)  // The disk takes no time, so that times are exact.
-  plan = Plan { pipes: [pipe], morning: Clock.now() + length, session_length: 1s, seed: 1 }
+  (morning, pasts) = (Clock.now() + length, Map.of_pairs([(pipe.name, past)]))
+  plan = Plan { pipes: [pipe], morning, session_length: 1s, seed: 1, pasts }
   night.create("night", plan)
   tonight = night.open("night")
   _ = tonight.go_on_duty("mill")
@@ -197,4 +199,40 @@ test "a pipe that's settled is neither wished for nor offered" {
   play(edit own, each([Event.quiet], [:leak, :leak]))
   _held = own.folder.invite(from_inn(Clock.now() + 500ms))
   expect own.wish(tonight) is none and own.is_settled and own.offers(tonight.plan) == []
+}
+
+fn spoiled_sessions(count: Size) -> Past {
+  attempts = List.filled_by(count, at => Attempt { number: at + 1, finding: :traffic })
+  Past { attempts, highest_number: count }
+}
+
+test "earlier nights' setbacks neither demote a pipe nor make it rest" {
+  (tonight, link) = new_night(1h, spoiled_sessions(5))
+  var own = link
+  _card = tonight.post_card("inn")
+  expect can_invite(edit own, tonight) and own.wish(tonight)?.invitation.demotions == 0
+
+  // Tonight's first setback is treated as any first one is.
+  play(edit own, [each(Event.spoiled, :unfinished, :lapse)])
+  _ = tasks.sleep(990ms)
+  expect not can_invite(edit own, tonight)
+  _ = tasks.sleep(10ms)
+  expect can_invite(edit own, tonight) and own.wish(tonight)?.invitation.demotions == 0
+}
+
+test "a pipe's numbers go on from its highest, even if it has forgotten that session" {
+  (tonight, link) = new_night(1h, each(spoiled_sessions(5), Past { highest_number: 5 }))
+  var own = link
+  expect own.wish(tonight)?.invitation.session.number == 6
+}
+
+test "a leak that was heard on an earlier night is suspicious from the start" {
+  attempts: List<Attempt> = [
+    Attempt { number: 1, finding: :leak(Leak { place: 40, strength: 70 }) },
+  ]
+  (tonight, link) = new_night(1h, Past { attempts, highest_number: 1 })
+  var own = link
+  expect own.wish(tonight)?.invitation.is_suspicious == true
+  play(edit own, [:leak])
+  expect own.wish(tonight) is none and own.is_settled
 }

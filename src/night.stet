@@ -1,6 +1,6 @@
 // The folder of one night, which is all that its listeners share.
 //
-//     plan.json              the map and the settings
+//     plan.json              the map, the settings and what carries over from earlier nights
 //     listeners/NAME.lock    locked while that listener runs, to keep out a second copy of it
 //     listeners/NAME.free    its card, which says whether it's free (see card.stet)
 //     pipes/NAME/            a pipe's invitations and sessions (see pipe_folder.stet)
@@ -48,7 +48,7 @@ pub fn open(folder: Path) -> Night {
 }
 
 pub fn Night.folder_of(self, pipe: Pipe) -> PipeFolder {
-  PipeFolder.new("{@folder}/pipes/{pipe.name}", pipe)
+  PipeFolder.new("{@folder}/pipes/{pipe.name}", pipe, @plan.past_of(pipe.name))
 }
 
 pub data AlreadyListening { name: Name }

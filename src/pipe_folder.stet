@@ -11,17 +11,21 @@ import json
 import ./evidence { Attempt, Recording, Session }
 import ./held_file { HeldFile }
 import ./invitations { Invitation }
+import ./past { Past }
 import ./town { End, Pipe }
 
 pub type PipeFolder {
   path: Path,
   pub readonly pipe: Pipe,
+  pub readonly past: Past,
   // The sessions that have both of their recordings, which never change again.
   judged: Map<Int, Attempt> = Map(),
 }
   claim every number, attempt in @judged { attempt.number == number }
 
-pub fn PipeFolder.new(path: Path, pipe: Pipe) -> PipeFolder { PipeFolder { path, pipe } }
+pub fn PipeFolder.new(path: Path, pipe: Pipe, past: Past = Past {}) -> PipeFolder {
+  PipeFolder { path, pipe, past }
+}
 
 pub fn PipeFolder.create(self) { io.make_folders(@path) }
 
@@ -117,33 +121,39 @@ pub fn PipeFolder.save(self, recording: Recording) {
 // A listener that died in `save` may have left a recording that can be read, but isn't durable.
 pub fn PipeFolder.sync(self) { io.sync(@path) }
 
-// Returns every session that has begun, in order.
+// Returns the sessions that carried over, and then every one that has begun tonight, in order.
 pub fn PipeFolder.attempts(edit self) -> List<Attempt> {
   // None is listed twice, or one quiet session could count as two.
   claim if succeeds {
     every at in 1..result.size { result[at - 1].number < result[at].number }
   }
 
-  // No finding is made up here. Each is what judging that session's recordings gave.
+  // No finding is made up here. Each carried over, or is what judging that session's recordings
+  // gave.
   claim if succeeds {
     every attempt in result {
-      attempt.finding is none or any PipeFolder.judge returned judged { judged == attempt }
+      attempt.finding is none
+        or @past.attempts.has(attempt)
+        or any PipeFolder.judge returned judged { judged == attempt }
     }
   }
 
   names = Set.of(@list())
-  numbers = Set.of(names.filter_map(name => session_number_in(name))).keys().sorted()
+  found = names.filter_map(name => session_number_in(name))
+  numbers = Set.of(found.filter(number => @past.leaves_free(number))).keys().sorted()
 
   // A set's keys all differ, so sorting leaves them strictly rising.
   prove every at in 1..numbers.size { numbers[at - 1] < numbers[at] }
 
-  numbers.map(number => {
+  tonights = numbers.map(number => {
     if End.all.all(end => names.has(@recording_name(number, end))) {
       @judge(number)
     } else {
       Attempt { number, finding: none }
     }
   })
+
+  @past.attempts + tonights
 }
 
 // The folder is missing until one of its listeners has started.

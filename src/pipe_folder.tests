@@ -127,3 +127,12 @@ test "a recording that can't be read isn't remembered as damaged" {
   folder.save(recording(:to))
   expect folder.attempts() == [Attempt { number: 1, finding: :quiet }]
 }
+
+test "a file with an earlier night's number neither counts twice, nor revives a forgotten session" {
+  kept: List<Attempt> = each([Attempt { number: 1, finding: :quiet }], [])
+  var folder = PipeFolder.new("high", pipe, Past { attempts: kept, highest_number: 1 })
+  folder.create()
+  for end in End.all { folder.save(recording(end)) }
+  io.save("high/2.session", "")
+  expect folder.attempts() == kept + [Attempt { number: 2, finding: none }]
+}

@@ -1,17 +1,26 @@
 // What all the listeners of one night have to agree on. It's saved once, and never changes.
 import json { Json }
 import time
-import ./town { Pipes }
+import ./past { Past }
+import ./town { Name, Pipes }
 
 const shortest_session = 100ms
 
 pub type SessionLength = Duration
   where it >= shortest_session, "must be at least 100ms, to leave neighbors time to answer"
 
-pub data Plan { pipes: Pipes, morning: Moment, session_length: time.Milliseconds, seed: Int }
-  where session_length >= shortest_session
+pub data Plan {
+  pipes: Pipes,
+  morning: Moment,
+  session_length: time.Milliseconds,
+  seed: Int,
+  pasts: Map<Name, Past> = Map(),
+} where session_length >= shortest_session
 
 pub Plan is Json { is_saved = true }
+
+// A new pipe has an empty one.
+pub fn Plan.past_of(self, pipe: Name) -> Past { @pasts.get(pipe) else Past {} }
 
 // How long before its session an invitation goes out. It lapses when the session would start.
 pub fn Plan.notice(self) -> Duration {

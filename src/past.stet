@@ -1,0 +1,30 @@
+// What a pipe brings with it from earlier nights. It's copied into tonight's plan, so that nothing
+// depends on an earlier night's folder.
+import json { Json }
+import ./evidence { Attempt }
+
+pub data Past {
+  attempts: List<Attempt> = [],  // The sessions that it hasn't forgotten, in order.
+  highest_number: Int? = none,   // Of all its sessions, forgotten or not.
+} where is_in_order(attempts, highest_number), "a pipe's earlier sessions are out of order"
+
+pub Past is Json
+
+fn is_in_order(attempts: [Attempt], highest_number: Int?) -> Bool {
+  (every at in 1..attempts.size { attempts[at - 1].number < attempts[at].number })
+    and attempts.all(attempt => highest_number is some(highest) and attempt.number <= highest)
+}
+
+// Whether a session with this number can be one of tonight's.
+pub fn Past.leaves_free(self, number: Int) -> Bool {
+  if @highest_number is some(highest) { number > highest } else { true }
+}
+
+// The highest number that the pipe has ever used, given all the sessions that it has now.
+pub fn Past.highest_with(self, attempts: [Attempt]) -> Int? {
+  if attempts.last() is some(latest) and @leaves_free(latest.number) {
+    latest.number
+  } else {
+    @highest_number
+  }
+}
