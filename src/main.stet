@@ -8,8 +8,9 @@ import ./listener
 import ./night { Night }
 import ./pipe_folder { PipeFolder }
 import ./plan { Plan, SessionLength }
-import ./report
-import ./town { Name }
+import ./report { History }
+import ./survey
+import ./town { Name, Pipes }
 
 // Finds water leaks, with listeners that pair off through lock files.
 type Command =
@@ -22,6 +23,7 @@ data PlanOptions {
   night: NightLength = 1m,      // how long from now until morning
   session: SessionLength = 1s,  // how long each session lasts
   seed: Int = 1,                // chooses the made-up readings
+  after: cli.File?,             // go on from the night in this folder
 }
 
 type NightLength = Duration where it > 0s, "must be more than 0s"
@@ -31,15 +33,48 @@ Command is cli.Cli
 PlanOptions is cli.Cli {
   night as "--night DURATION"
   session as "--session DURATION"
+  after as "--after EARLIER"
 }
 
 fn plan_night(map: Path, folder: Path, options: PlanOptions) {
   text = io.read_text(map)
   pipes = town.parse_map(text) catch e { fail error.other("{map.display()}: {e}") }
+  match options.after {
+    some(earlier) => plan_next_night(pipes, folder, open_earlier(earlier.path()), options)
+    none => set_up(folder, first_plan(pipes, options))
+  }
+}
+
+fn first_plan(pipes: Pipes, options: PlanOptions) -> Plan {
   morning = Clock.now() + options.night
-  night.create(folder, Plan { pipes, morning, session_length: options.session, seed: options.seed })
-  pipe_count = pipes.size.with_noun("pipe", "pipes")
-  Console.print("Planned {pipe_count} for {town.listeners(pipes).size} listeners.")
+  Plan { pipes, morning, session_length: options.session, seed: options.seed }
+}
+
+fn set_up(folder: Path, plan: Plan) {
+  night.create(folder, plan)
+  pipe_count = plan.pipes.size.with_noun("pipe", "pipes")
+  Console.print("Planned {pipe_count} for {town.listeners(plan.pipes).size} listeners.")
+}
+
+fn open_earlier(folder: Path) -> Night {
+  night.open(folder) catch e { fail error.other("can't go on from {folder.display()}: {e}") }
+}
+
+fn plan_next_night(map: Pipes, folder: Path, earlier: Night, options: PlanOptions) {
+  night_number = earlier.plan.night_number.checked_add(1)
+    else fail error.other("{earlier.folder.display()} is damaged: no night can have its number")
+  histories = survey.go_on(map, read_histories(earlier))
+  pipes = histories.map(history => history.pipe)
+  pasts = Map.of(histories, history => (history.pipe.name, history.past))
+  set_up(folder, Plan { ..first_plan(pipes, options), night_number, pasts })
+  Console.print("Night {night_number}: {report.summarize(histories)}.")
+}
+
+fn read_histories(tonight: Night) -> List<History> {
+  tonight.plan.pipes.map(pipe => {
+    var folder = tonight.folder_of(pipe)
+    History { pipe, attempts: folder.attempts(), past: folder.past }
+  })
 }
 
 fn print_report(tonight: Night) {
@@ -59,12 +94,7 @@ fn print_report(tonight: Night) {
 
   claim if succeeds { io.write_stdout returned _ }
 
-  histories = tonight.plan.pipes.map(pipe => {
-    var folder = tonight.folder_of(pipe)
-    report.History { pipe, attempts: folder.attempts() }
-  })
-
-  io.write_stdout(report.write(histories))
+  io.write_stdout(report.write(read_histories(tonight)))
 }
 
 fn run_night(tonight: Night) {

@@ -6,6 +6,7 @@ import ./evidence { Attempt }
 pub data Past {
   attempts: List<Attempt> = [],  // The sessions that it hasn't forgotten, in order.
   highest_number: Int? = none,   // Of all its sessions, forgotten or not.
+  figure_on_map: Size? = none,   // What tonight's map said, where the plan has the days as counted.
 } where is_in_order(attempts, highest_number), "a pipe's earlier sessions are out of order"
 
 pub Past is Json

@@ -14,6 +14,7 @@ pub data Plan {
   morning: Moment,
   session_length: time.Milliseconds,
   seed: Int,
+  night_number: Int = 1,
   pasts: Map<Name, Past> = Map(),
 } where session_length >= shortest_session
 

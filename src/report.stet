@@ -1,9 +1,11 @@
 // The morning's report.
 import unicode { Align }
 import ./evidence { Attempt, Sighting }
+import ./past { Past }
 import ./town { Name, Pipe }
 
-pub data History { pipe: Pipe, attempts: List<Attempt> }
+// `attempts` are all the sessions that count, including those in `past`.
+pub data History { pipe: Pipe, attempts: List<Attempt>, past: Past = Past {} }
 
 table Heading | title: Str {
   suspect     | "Suspect, strongest first"
@@ -41,6 +43,16 @@ pub fn write(histories: [History]) -> Text {
   var sections = Heading.all.map(heading => section(heading, rows_under(heading, histories)))
   if rows_under(:disputed, histories).is_empty() { _ = sections.remove(Int(Heading.disputed)) }
   sections.join("\n")
+}
+
+// Counts the pipes in each section. Disputed ones count as suspect.
+pub fn summarize(histories: [History]) -> Text {
+  headings = histories.map(history => row_for(history).heading)
+  suspect = headings.count(heading => heading is :suspect | :disputed)
+  unconfirmed = headings.count(heading => heading is :unconfirmed)
+  unheard = headings.count(heading => heading is :unheard)
+  clear = headings.count(heading => heading is :clear)
+  "{suspect} suspect, {unconfirmed} unconfirmed, {unheard} unheard, {clear} clear"
 }
 
 spec fn has_no_repeats(histories: [History]) -> Bool {

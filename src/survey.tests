@@ -1,0 +1,102 @@
+// Surveys of several nights, with the real main on a simulated machine.
+import server/scenarios { CommandResult, main_host, read_file, run_command, wait, write_file }
+import ./scene { header, listed_as, with_map }
+
+with scenarios
+
+fn succeed(command: Str) -> Text {
+  outcome = run_command(command)
+  expect outcome.exit_code == 0
+  outcome.stdout
+}
+
+// Runs a scene after a first night with this map, which is in first/.
+fn after_a_night(rows: Str, scene: fn()) {
+  with_map(rows, () => {
+    _ = succeed("plan map.csv first --night 10s")
+    _ = succeed("run first")
+    scene()
+  })
+}
+
+const three_kinds = "leaky,a,b,0,40,5,0,0\nsound,c,d,0,,,0,0\nnoisy,e,f,9,,,100,0"
+
+test "settled pipes get no more sessions, and the counts go on across nights" {
+  after_a_night(three_kinds, () => {
+    expect succeed("report first").contains("noisy  9 days overdue  3 sessions spoiled")
+    expect run_command("plan map.csv night --after first --night 10s") == CommandResult {
+      stdout: "Planned 3 pipes for 6 listeners.\n"
+        + "Night 2: 1 suspect, 0 unconfirmed, 1 unheard, 1 clear.\n",
+    }
+
+    outcome = run_command("run night")
+    expect outcome.stdout.contains("noisy  10 days overdue  6 sessions spoiled")
+    expect outcome.stderr.lines().all(line => line.contains("of noisy"))
+    expect listed_as("Suspect") == ["leaky"] and listed_as("Clear") == ["sound"]
+  })
+}
+
+test "a disputed pipe counts as suspect" {
+  after_a_night("tap9,c,d,9,,,0,90", () => {
+    expect succeed("plan map.csv night --after first")
+      .ends_with("Night 2: 1 suspect, 0 unconfirmed, 0 unheard, 0 clear.\n")
+    expect listed_as("Suspect but disputed") == ["tap9"]
+  })
+}
+
+test "a pipe is new unless its name and both of its ends are the same" {
+  after_a_night("ab,a,b,5,,,0,0", () => {
+    write_file("map.csv", header + each("ba,a,b", "ab,b,a", "ab,a,c", "ab,c,b") + ",5,,,0,0")
+    _ = succeed("plan map.csv night --after first")
+    expect succeed("report night").contains("  5 days overdue  no session was held")
+  })
+}
+
+// Plans a night for each of these figures on the map, and returns the days that each reports.
+fn days_overdue_for(figures: [Int]) -> List<Int> {
+  var days = List<Int>()
+  with_map("", () => {
+    for at, figure in figures {
+      write_file("map.csv", header + "ab,a,b,{figure},,,0,0")
+      _ = succeed("plan map.csv n{at}" + if at == 0 { "" } else { " --after n{at - 1}" })
+      days.append(
+        succeed("report n{at}").replace(",", "").words().filter_map(word => word.to_int())
+      )
+    }
+  })
+
+  days
+}
+
+const largest = 1 << 56
+
+// A pipe is a day more overdue each night, unless its figure has changed since the night before.
+test days_overdue_for {
+  [5, 5, 5]          => [5, 6, 7]
+  [5, 20, 20]        => [5, 20, 21]
+  [5, 5, 6, 6]       => [5, 6, 6, 7]
+  [5, 0, 5]          => [5, 0, 5]
+  [largest, largest] => [largest, largest]
+}
+
+test "options aren't inherited" {
+  with_map("ab,a,b,0,,,0,0", () => {
+    _ = succeed("plan map.csv first --night 1ms --session 3s --seed 8")
+    _ = succeed("plan map.csv night --after first")
+    expect read_file("night/plan.json")?.contains(`"session_length":1000,"seed":1,`) == true
+    expect succeed("run night").contains("Clear:\n  ab")
+  })
+}
+
+test "nothing is planned after what isn't a night" {
+  with_map("ab,a,b,0,,,0,0", () => {
+    write_file("notes/readme", "")
+    write_file("damaged/plan.json", "\{")
+    earlier = each("lost", "notes", "damaged", "map.csv")
+    outcome = run_command("plan map.csv night --after {earlier}")
+    expect outcome.exit_code == 1 and outcome.stdout == ""
+    expect outcome.stderr.starts_with("pairs: can't go on from ")
+    expect outcome.stderr.contains("{earlier}/plan.json")
+    expect read_file("night/plan.json") is none
+  })
+}
