@@ -230,7 +230,7 @@ test "a leak that was heard on an earlier night is suspicious from the start" {
   attempts: List<Attempt> = [
     Attempt { number: 1, finding: :leak(Leak { place: 40, strength: 70 }) },
   ]
-  (tonight, link) = new_night(1h, Past { attempts, highest_number: 1 })
+  (tonight, link) = new_night(1h, Past { attempts, highest_number: 1, last_heard: 1 })
   var own = link
   expect own.wish(tonight)?.invitation.is_suspicious == true
   play(edit own, [:leak])

@@ -3,10 +3,13 @@
 import json { Json }
 import ./evidence { Attempt }
 
+pub type NightsAgo = Int where it >= 1
+
 pub data Past {
   attempts: List<Attempt> = [],  // The sessions that it hasn't forgotten, in order.
-  highest_number: Int? = none,   // Of all its sessions, forgotten or not.
-  figure_on_map: Size? = none,   // What tonight's map said, where the plan has the days as counted.
+  highest_number: Int? = none,  // Of all its sessions, forgotten or not.
+  last_heard: NightsAgo? = none,  // When the latest of `attempts` that wasn't wasted was held.
+  figure_on_map: Size? = none,  // What tonight's map said, where the plan has the days as counted.
 } where is_in_order(attempts, highest_number), "a pipe's earlier sessions are out of order"
 
 pub Past is Json
@@ -28,4 +31,10 @@ pub fn Past.highest_with(self, attempts: [Attempt]) -> Int? {
   } else {
     @highest_number
   }
+}
+
+// Returns 0 if the pipe was heard tonight, and none if it's unheard.
+pub fn Past.nights_since_heard(self, attempts: [Attempt]) -> Int? {
+  latest = try attempts.last_where(attempt => not attempt.is_wasted())
+  if @leaves_free(latest.number) { 0 } else { @last_heard }
 }

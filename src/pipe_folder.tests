@@ -129,10 +129,12 @@ test "a recording that can't be read isn't remembered as damaged" {
 }
 
 test "a file with an earlier night's number neither counts twice, nor revives a forgotten session" {
-  kept: List<Attempt> = each([Attempt { number: 1, finding: :quiet }], [])
-  var folder = PipeFolder.new("high", pipe, Past { attempts: kept, highest_number: 1 })
+  quiet = Attempt { number: 1, finding: :quiet }
+  past =
+    each(Past { attempts: [quiet], highest_number: 1, last_heard: 1 }, Past { highest_number: 1 })
+  var folder = PipeFolder.new("high", pipe, past)
   folder.create()
   for end in End.all { folder.save(recording(end)) }
   io.save("high/2.session", "")
-  expect folder.attempts() == kept + [Attempt { number: 2, finding: none }]
+  expect folder.attempts() == past.attempts + [Attempt { number: 2, finding: none }]
 }

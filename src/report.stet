@@ -138,11 +138,19 @@ fn row_for(history: History) -> Row {
   }
 
   pipe = history.pipe
-  match evidence.standing(history.attempts) {
+  row = match evidence.standing(history.attempts) {
     :suspect(first, second) => suspect_row(history, first, second)
     :unconfirmed(latest) => leak_row(pipe, :unconfirmed, [latest])
     :unheard => unheard_row(history)
     :clear => Row { pipe: pipe.name, heading: :clear, rank: 0, details: [] }
+  }
+
+  match history.past.nights_since_heard(history.attempts) {
+    none | some(0) => row
+    some(nights) => {
+      age = "heard {nights.with_noun("night", "nights")} ago"
+      Row { ..row, details: row.details + [age] }
+    }
   }
 }
 

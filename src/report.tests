@@ -71,6 +71,44 @@ test "a leak disagrees only if it's more than 2% from both of the two that agree
   expect report.contains("1 session disagreed") == is_disputed
 }
 
+// The same history, but with its first sessions from earlier nights.
+fn History.carrying(self, count: Size, last_heard: Int?) -> History {
+  past = Past { attempts: @attempts[..count], highest_number: count, last_heard }
+  History { ..self, past }
+}
+
+test "a pipe says when it was last heard, if that was on an earlier night" {
+  histories = [
+    history("old", 0, [leak(70, 90), leak(70, 88)]).carrying(2, 12),
+    history("confirmed", 0, [leak(10, 50), leak(10, 50)]).carrying(1, 1),
+    history("odd", 0, [leak(10, 50), :quiet, leak(12, 54)]).carrying(3, 2),
+    history("drowned", 0, [leak(5, 60), :traffic, none]).carrying(1, 1),
+    history("noisy", 30, [:traffic, none, :traffic]).carrying(2, none),
+    history("fresh", 0, [:traffic, :quiet]).carrying(1, none),
+    history("fine", 0, [:quiet]).carrying(1, 3),
+  ]
+
+  expect write(histories) == """
+    Suspect, strongest first:
+      old        strength 89  70% of the way from mill to inn  sessions 1 and 2  heard 12 nights ago
+      confirmed  strength 50  10% of the way from mill to inn  sessions 1 and 2
+
+    Suspect but disputed, strongest first:
+      odd  strength 52  11% of the way from mill to inn  sessions 1 and 3  1 session disagreed  heard 2 nights ago
+
+    Unconfirmed, strongest first:
+      drowned  strength 60  5% of the way from mill to inn  session 1  heard 1 night ago
+
+    Unheard, most overdue first:
+      noisy  30 days overdue  2 sessions spoiled by traffic, 1 session unfinished
+
+    Clear:
+      fresh
+      fine   heard 3 nights ago
+
+    """
+}
+
 table Heard | finding: Finding? {
   nothing   | none
   traffic   | :traffic

@@ -26,6 +26,7 @@ fn carry_over(pipe: Pipe, earlier: History) -> History {
   past = Past {
     attempts: earlier.attempts,
     highest_number: earlier.past.highest_with(earlier.attempts),
+    last_heard: earlier.past.nights_since_heard(earlier.attempts).map(nights => nights + 1),
     figure_on_map: pipe.days_overdue,
   }
 

@@ -100,3 +100,13 @@ test "nothing is planned after what isn't a night" {
     expect read_file("night/plan.json") is none
   })
 }
+
+test "each step is one night, whatever the date" {
+  after_a_night("ab,a,b,0,,,0,0", () => {
+    wait(each(0s, 100h))
+    _ = succeed("plan map.csv second --after first")
+    _ = succeed("plan map.csv third --after second")
+    expect succeed("report second").ends_with("Clear:\n  ab  heard 1 night ago\n")
+    expect succeed("report third").ends_with("Clear:\n  ab  heard 2 nights ago\n")
+  })
+}
