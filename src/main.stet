@@ -9,7 +9,7 @@ import ./night { Night }
 import ./pipe_folder { PipeFolder }
 import ./plan { Plan, SessionLength }
 import ./report { History }
-import ./survey
+import ./survey { Forgetting, NightCount }
 import ./town { Name, Pipes }
 
 // Finds water leaks, with listeners that pair off through lock files.
@@ -24,7 +24,13 @@ data PlanOptions {
   session: SessionLength = 1s,  // how long each session lasts
   seed: Int = 1,                // chooses the made-up readings
   after: cli.File?,             // go on from the night in this folder
+  keep: NightCount?,            // hear a clear pipe again after more than N nights (7 by default)
+  mended: List<Text>,           // forget this pipe's sessions
 }
+  where after is not none or (keep is none and mended.is_empty()),
+    "--keep and --mended need --after"
+
+const usual_keep = 7
 
 type NightLength = Duration where it > 0s, "must be more than 0s"
 
@@ -34,6 +40,8 @@ PlanOptions is cli.Cli {
   night as "--night DURATION"
   session as "--session DURATION"
   after as "--after EARLIER"
+  keep as "--keep N"
+  mended as "--mended PIPE"
 }
 
 fn plan_night(map: Path, folder: Path, options: PlanOptions) {
@@ -61,9 +69,15 @@ fn open_earlier(folder: Path) -> Night {
 }
 
 fn plan_next_night(map: Pipes, folder: Path, earlier: Night, options: PlanOptions) {
+  unknown = options.mended.filter(name => not map.any(pipe => pipe.name == name))
+  if not unknown.is_empty() {
+    fail error.other("mended, but not on the map: {unknown.join(", ")}")
+  }
+
   night_number = earlier.plan.night_number.checked_add(1)
     else fail error.other("{earlier.folder.display()} is damaged: no night can have its number")
-  histories = survey.go_on(map, read_histories(earlier))
+  forgetting = Forgetting { keep: options.keep else usual_keep, mended: Set.of(options.mended) }
+  histories = survey.go_on(map, read_histories(earlier), forgetting)
   pipes = histories.map(history => history.pipe)
   pasts = Map.of(histories, history => (history.pipe.name, history.past))
   set_up(folder, Plan { ..first_plan(pipes, options), night_number, pasts })
