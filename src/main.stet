@@ -4,6 +4,7 @@ import error
 import io
 import system
 import ./crew
+import ./evidence
 import ./listener
 import ./night { Night }
 import ./pipe_folder { PipeFolder }
@@ -77,11 +78,24 @@ fn plan_next_night(map: Pipes, folder: Path, earlier: Night, options: PlanOption
   night_number = earlier.plan.night_number.checked_add(1)
     else fail error.other("{earlier.folder.display()} is damaged: no night can have its number")
   forgetting = Forgetting { keep: options.keep else usual_keep, mended: Set.of(options.mended) }
-  histories = survey.go_on(map, read_histories(earlier), forgetting)
+  before = read_histories(earlier)
+  histories = survey.go_on(map, before, forgetting)
   pipes = histories.map(history => history.pipe)
   pasts = Map.of(histories, history => (history.pipe.name, history.past))
   set_up(folder, Plan { ..first_plan(pipes, options), night_number, pasts })
   Console.print("Night {night_number}: {report.summarize(histories)}.")
+  for history in survey.leaks_left_behind(map, before) { warn_left_behind(history) }
+}
+
+fn warn_left_behind(history: History) {
+  standing = if evidence.standing(history.attempts) is :suspect(_, _) {
+    "suspect"
+  } else {
+    "unconfirmed"
+  }
+
+  (name, from, to) = (history.pipe.name, history.pipe.from, history.pipe.to)
+  io.print_error("pairs: {standing} pipe {name}, from {from} to {to}, is left behind")
 }
 
 fn read_histories(tonight: Night) -> List<History> {

@@ -19,6 +19,15 @@ pub fn go_on(map: [Pipe], earlier: [History], forgetting: Forgetting) -> List<Hi
   })
 }
 
+// Returns the suspect and unconfirmed pipes that don't carry over.
+pub fn leaks_left_behind(map: [Pipe], earlier: [History]) -> List<History> {
+  on_map = Set.of(map.map(pipe => identity(pipe)))
+  earlier.filter(
+    history => not on_map.has(identity(history.pipe))
+      and evidence.standing(history.attempts) is :suspect(_, _) | :unconfirmed(_)
+  )
+}
+
 // Two nights' maps have the same pipe only if all of these match.
 fn identity(pipe: Pipe) -> (Name, Name, Name) { (pipe.name, pipe.from, pipe.to) }
 

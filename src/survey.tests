@@ -178,3 +178,18 @@ test "--keep and --mended need --after, and --keep is 0 or more" {
     expect read_file("night/plan.json") is none
   })
 }
+
+test "each suspect or unconfirmed pipe that's left behind is named, and no other" {
+  with_map(three_kinds + "\nkept,g,h,0,40,5,0,0\nmoved,i,j,0,40,5,0,0", () => {
+    (length, standing) = each(("10s", "suspect"), ("2s", "unconfirmed"))
+    _ = succeed("plan map.csv first --night {length}")
+    _ = succeed("run first")
+    write_file("map.csv", header + "kept,g,h,0,40,5,0,0\nmoved,j,i,0,40,5,0,0")
+    outcome = run_command("plan map.csv night --after first")
+    expect outcome.exit_code == 0 and outcome.stderr == """
+      pairs: {standing} pipe leaky, from a to b, is left behind
+      pairs: {standing} pipe moved, from i to j, is left behind
+
+      """
+  })
+}
