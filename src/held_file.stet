@@ -24,9 +24,17 @@ pub fn post(folder: Path, name: Str, message: [u8]) -> HeldFile {
 
 // Returns the message, or none if nobody holds the file. It never waits.
 pub fn read(path: Path) -> List<u8>? {
+  file = try open_if_held(path)
+  file.read_all()
+}
+
+// Whether anyone has an exclusive lock on the file. It never waits, and creates nothing.
+pub fn is_held(path: Path) -> Bool { open_if_held(path) is not none }
+
+fn open_if_held(path: Path) -> io.File? {
   file = io.open(path) catch io.Error { reason: :missing, .. } { return none }
 
   // The lock is shared so that two readers don't mistake each other for the owner.
-  file.lock(0s, shared: true) catch io.Error { reason: :busy, .. } { return file.read_all() }
+  file.lock(0s, shared: true) catch io.Error { reason: :busy, .. } { return file }
   none
 }

@@ -66,7 +66,21 @@ fn set_up(folder: Path, plan: Plan) {
 }
 
 fn open_earlier(folder: Path) -> Night {
-  night.open(folder) catch e { fail error.other("can't go on from {folder.display()}: {e}") }
+  earlier = night.open(folder) catch e {
+    fail error.other("can't go on from {folder.display()}: {e}")
+  }
+
+  if Clock.now() < earlier.plan.morning {
+    for name in town.listeners(earlier.plan.pipes) {
+      if earlier.is_on_duty(name) {
+        fail error.other(
+          "can't go on from {folder.display()}: it isn't morning yet, and {name} is still listening"
+        )
+      }
+    }
+  }
+
+  earlier
 }
 
 fn plan_next_night(map: Pipes, folder: Path, earlier: Night, options: PlanOptions) {

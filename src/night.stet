@@ -8,6 +8,7 @@ import error
 import file_trees
 import io
 import json
+import tasks
 import ./card { Card }
 import ./held_file { HeldFile }
 import ./invitations { Invitation }
@@ -57,15 +58,22 @@ AlreadyListening is Shown {
   fn text(self) -> LogLine { "another process is already listening as {@name}" }
 }
 
-// Neighbors never probe this lock, so if it's busy, there really is another copy.
 pub fn Night.go_on_duty(self, name: Name) -> io.Lock {
   // Recordings are only durable if pipes/ is, and whoever made it may have died before syncing it.
   io.make_folders("{@folder}/pipes")
   io.make_folders("{@folder}/listeners", durable: false)
-  io.lock("{@folder}/listeners/{name}.lock", 0s) catch io.Error { reason: :busy, .. } {
-    fail AlreadyListening { name }
+  loop {
+    return io.lock(@lock_path(name), 0s) catch io.Error { reason: :busy, .. } {
+      // `is_on_duty` takes the lock for a moment too, so a busy lock needn't mean another copy.
+      if @is_on_duty(name) { fail AlreadyListening { name } }
+      _ = tasks.sleep(@plan.poll_interval())
+      continue
+    }
   }
 }
+
+// Its card wouldn't tell, since a restarted listener holds none while it sits out.
+pub fn Night.is_on_duty(self, name: Name) -> Bool { held_file.is_held(@lock_path(name)) }
 
 pub fn Night.post_card(self, name: Name, card: Card = :free) -> HeldFile {
   held_file.post("{@folder}/listeners", "{name}.free", json.encode(card))
@@ -85,5 +93,7 @@ pub fn Night.is_free_for(self, name: Name, invitation: Invitation) -> Bool {
   starts = invitation.session.starts
   @read_card(name, starts) is some(card) and card.is_free_for(invitation.row, starts, @plan)
 }
+
+fn Night.lock_path(self, name: Name) -> Path { "{@folder}/listeners/{name}.lock" }
 
 fn Night.card_path(self, name: Name) -> Path { "{@folder}/listeners/{name}.free" }

@@ -1,6 +1,8 @@
 // Surveys of several nights, with the real main on a simulated machine.
-import server/scenarios { CommandResult, main_host, read_file, run_command, wait, write_file }
-import ./scene { header, listed_as, with_map }
+import server/scenarios {
+  CommandResult, main_host, read_file, run_command, start_command, wait, write_file,
+}
+import ./scene { header, expect_all_to_finish, listed_as, start_listeners, with_map, with_night }
 
 with scenarios
 
@@ -191,5 +193,52 @@ test "each suspect or unconfirmed pipe that's left behind is named, and no other
       pairs: {standing} pipe moved, from i to j, is left behind
 
       """
+  })
+}
+
+test "nothing is planned while a listener runs before morning, even frozen or sitting out" {
+  with_night("ab,a,b,0,,,0,0", 1m, () => {
+    var listener = start_listeners(["b"])[0]
+    wait(1s)
+    match each("waiting", "frozen", "restarted") {
+      "frozen" => listener.signal(:stop)
+      "restarted" => {
+        listener.signal(:kill)
+        listener = start_listeners(["b"])[0]
+        wait(500ms)
+      }
+      else => {}
+    }
+
+    expect run_command("plan map.csv next --after night") == CommandResult {
+      exit_code: 1,
+      stderr: "pairs: can't go on from night: it isn't morning yet, and b is still listening\n",
+    }
+
+    expect read_file("next/plan.json") is none
+    listener.signal(:kill)
+    _ = succeed("plan map.csv next --after night")
+  })
+}
+
+test "a listener that's still there after morning doesn't hold up the next night" {
+  with_night("ab,a,b,0,,,0,0", 1m, () => {
+    listener = start_listeners(["b"])[0]
+    wait(1s)
+    listener.signal(:stop)
+    wait(1m)
+    _ = succeed("plan map.csv next --after night")
+    listener.signal(:kill)
+  })
+}
+
+test "listeners that start while their night is being read aren't refused" {
+  with_night("ab,a,b,0,,,0,0", 1m, () => {
+    simulate(only: [], () => {
+      planner = start_command("plan map.csv next --after night")
+      expect_all_to_finish(start_listeners(["a", "b"]))
+      exit_code = planner.wait_for_exit(1m)
+      expect exit_code == if planner.stderr().contains("is still listening") { 1 } else { 0 }
+    })
   })
 }
