@@ -84,6 +84,10 @@ fn open_earlier(folder: Path) -> Night {
 }
 
 fn plan_next_night(map: Pipes, folder: Path, earlier: Night, options: PlanOptions) {
+  if io.is_within(folder, earlier.folder) {
+    fail error.other("the new night's folder has to be outside {earlier.folder.display()}")
+  }
+
   unknown = options.mended.filter(name => not map.any(pipe => pipe.name == name))
   if not unknown.is_empty() {
     fail error.other("mended, but not on the map: {unknown.join(", ")}")

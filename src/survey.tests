@@ -1,6 +1,7 @@
 // Surveys of several nights, with the real main on a simulated machine.
 import server/scenarios {
-  CommandResult, main_host, read_file, run_command, start_command, wait, write_file,
+  CommandResult, check_all_or_nothing, main_host, read_file, remove_file, run_command,
+  start_command, wait, write_file,
 }
 import ./scene { header, expect_all_to_finish, listed_as, start_listeners, with_map, with_night }
 
@@ -240,5 +241,62 @@ test "listeners that start while their night is being read aren't refused" {
       exit_code = planner.wait_for_exit(1m)
       expect exit_code == if planner.stderr().contains("is still listening") { 1 } else { 0 }
     })
+  })
+}
+
+fn files_in(folder: Str) -> List<(Text, List<u8>)> {
+  main_host().edit_disk(disk => disk.files.filter_map((path, contents) => {
+    if path.contains("{folder}/") { (Text(path), copy contents) } else { none }
+  }))
+}
+
+test "the earlier night is left unchanged, whether or not it was run" {
+  with_map(three_kinds, () => {
+    _ = succeed("plan map.csv first --night 10s")
+    if each(false, true) { _ = succeed("run first") }
+    before = files_in("first")
+    _ = succeed("plan map.csv night --after first --keep 0 --mended leaky")
+    _ = succeed("run night")
+    expect not before.is_empty() and files_in("first") == before
+  })
+}
+
+test "the new night can't be in the earlier one's folder" {
+  after_a_night("ab,a,b,0,,,0,0", () => {
+    before = files_in("first")
+    folder = each("first", "first/next", "./first/pipes/next")
+    expect run_command("plan map.csv {folder} --after first") == CommandResult {
+      exit_code: 1,
+      stderr: "pairs: the new night's folder has to be outside first\n",
+    }
+
+    expect files_in("first") == before
+  })
+}
+
+test "running or deleting the earlier night afterward changes nothing in the new one" {
+  with_map(three_kinds, () => {
+    _ = succeed("plan map.csv first --night 1m")
+    expect_all_to_finish([start_command("listen first a"), start_command("listen first b")])
+    _ = succeed("plan map.csv night --after first")
+    planned = succeed("report night")
+    expect listed_as("Suspect") == ["leaky"] and listed_as("Unheard") == ["noisy", "sound"]
+
+    _ = succeed("run first")
+    expect succeed("report night") == planned
+    for (path, _) in files_in("first") { remove_file(path) }
+    expect run_command("report first").exit_code == 1 and succeed("report night") == planned
+  })
+}
+
+test "whatever fails during plan, there's the whole new night or none" {
+  with_map("leaky,a,b,0,40,5,0,0\nsound,c,d,0,,,0,0", () => {
+    _ = succeed("plan map.csv first --night 10s")
+    _ = succeed("run first")
+    check_all_or_nothing(
+      "plan map.csv night --after first",
+      reads: ["report night", "report first"],
+      ignored_files: ["night/plan.json"],
+    )
   })
 }
