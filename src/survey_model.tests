@@ -1,0 +1,134 @@
+// Follows one pipe through drawn nights, and compares the real main with a plain model.
+import json
+import server/scenarios { read_file, run_command, write_file }
+import ./evidence { Attempt, Recording, Session }
+import ./plan { Plan }
+import ./report { History }
+import ./scene { header, with_map }
+import ./sound
+import ./town { End, Pipe }
+
+with scenarios
+
+type Event = unfinished | spoiled | quiet | near_leak | far_leak
+type Few = Int where 0 <= it <= 2
+type Events = List<Event> where it.size <= 3
+type OneInEight = Int where 0 <= it < 8
+
+data Step { figure: Few, keep: Few, change: OneInEight, events: Events }
+
+fn Step.is_mended(self) -> Bool { @change == 6 }
+fn Step.swaps_ends(self) -> Bool { @change == 7 }
+
+type Steps = List<Step> where it.size <= 6
+
+data Held { night: Int, event: Event, attempt: Attempt }
+
+data Model {
+  pipe: Pipe = Pipe { name: "ab", from: "a", to: "b", days_overdue: 0 },
+  figure: Int = 0,
+  night: Int = 1,
+  next_number: Int = 1,
+  held: List<Held> = [],
+}
+
+fn Model.last_heard(self) -> Int? {
+  @held.last_where(session => session.event is not :unfinished | :spoiled)?.night
+}
+
+fn Model.section(self) -> Text {
+  near = @held.count(session => session.event is :near_leak)
+  far = @held.count(session => session.event is :far_leak)
+  quiet = @held.count(session => session.event is :quiet)
+  if near >= 2 or far >= 2 { return "suspect" }
+  if near + far > 0 and quiet < 2 { return "unconfirmed" }
+  if quiet > 0 { "clear" } else { "unheard" }
+}
+
+fn Model.go_on(edit self, step: Step) {
+  @night += 1
+  if step.swaps_ends() {
+    pipe = Pipe { name: "ab", from: @pipe.to, to: @pipe.from, days_overdue: step.figure }
+    self = Model { pipe, figure: step.figure, night: @night }
+    return
+  }
+
+  @pipe.days_overdue += 1
+  if @section() == "clear" and @last_heard() is some(heard) and @night - heard > step.keep {
+    @held = []
+    @pipe.days_overdue = 0
+  }
+
+  if step.is_mended() { @held = [] }
+  if step.figure != @figure { @pipe.days_overdue = step.figure }
+  @figure = step.figure
+}
+
+// Writes the files that two listeners would leave.
+fn Model.hold(edit self, event: Event) {
+  street = match event {
+    :spoiled => Pipe { ..@pipe, traffic: 100 }
+    :near_leak => Pipe { ..@pipe, leak_at: 10, leak_size: 5 }
+    :far_leak => Pipe { ..@pipe, leak_at: 90, leak_size: 5 }
+    :unfinished | :quiet => @pipe
+  }
+
+  number = @next_number
+  session = Session { pipe: "ab", number, starts: Clock.now() }
+  readings = End.all.map(end => sound.make_up(street, end, 1, 1))
+  for at, end in End.all {
+    if event is :unfinished and end is :to { continue }
+    recording = json.encode(Recording { session, end, samples: readings[at] })
+    write_file("n{@night}/pipes/ab/{number}.{@pipe.listener_at(end)}.recording", recording)
+  }
+
+  finding = if event is :unfinished { none } else { sound.correlate(readings[0], readings[1]) }
+  @held.push(Held { night: @night, event, attempt: Attempt { number, finding } })
+  @next_number += 1
+}
+
+// It's the report of a single night with the same sessions, but for the last column.
+fn Model.check_report(self) {
+  history = History { pipe: @pipe, attempts: @held.map(session => session.attempt) }
+  age = match @night - (@last_heard() else @night) {
+    0 => ""
+    1 => "  heard 1 night ago"
+    nights => "  heard {nights} nights ago"
+  }
+
+  expected = report.write([history]).lines().map(line => {
+    if line.starts_with("  ab") { "{line}{age}\n" } else { "{line}\n" }
+  })
+
+  expect run_command("report n{@night}").stdout == expected.join("")
+}
+
+fn Model.plan_next_night(edit self, step: Step) {
+  is_left_behind = step.swaps_ends() and @section() is "suspect" | "unconfirmed"
+  @go_on(step)
+  write_file("map.csv", header + "ab,{@pipe.from},{@pipe.to},{step.figure},,,0,0")
+  options = "--keep {step.keep}" + if step.is_mended() { " --mended ab" } else { "" }
+  outcome = run_command("plan map.csv n{@night} --after n{@night - 1} {options}")
+  counts = ["suspect", "unconfirmed", "unheard", "clear"].map(section => {
+    if section == @section() { "1 {section}" } else { "0 {section}" }
+  })
+
+  expect outcome.stdout == "Planned 1 pipe for 2 listeners.\nNight {@night}: {counts.join(", ")}.\n"
+  expect outcome.stderr.contains("pipe ab") == is_left_behind
+
+  saved = read_file("n{@night}/plan.json") else panic("nothing was planned")
+  expect (json.decode<Plan>(saved).past_of("ab").highest_number else 0) + 1 == @next_number
+}
+
+test "every night of a survey is reported as the model says" (steps: Steps) {
+  with_map("ab,a,b,0,,,0,0", () => {
+    _ = run_command("plan map.csv n1")
+    var model = Model {}
+    for step in steps {
+      for event in step.events { model.hold(event) }
+      model.check_report()
+      model.plan_next_night(step)
+      model.check_report()
+    }
+  })
+}
