@@ -19,7 +19,10 @@ pub type Link {
 
 // It's the end of a pipe on the map where this listener is, with that pipe's folder.
 pub spec fn Link.belongs_to(self, name: Name, plan: Plan) -> Bool {
-  plan.pipes.get(@row) is some(pipe) and pipe == @folder.pipe and pipe.listener_at(@end) == name
+  plan.pipes.get(@row) is some(pipe)
+    and pipe == @folder.pipe
+    and pipe.listener_at(@end) == name
+    and @folder.past == plan.past_of(pipe.name)
 }
 
 pub spec fn has_every_pipe(links: [Link], name: Name, plan: Plan) -> Bool {
@@ -72,11 +75,19 @@ spec fn is_near(until: Moment, plan: Plan) -> Bool {
 pub fn Link.wish(edit self, tonight: Night) -> Wish? {
   claim if succeeds and result is some(wish) { is_timely(wish.invitation.session, tonight.plan) }
   claim @row == old @row and @end == old @end and @folder.pipe == old @folder.pipe
+  claim @folder.past == old @folder.past
   claim if succeeds and result is some(Wish { invitation, .. }) {
     invitation.row == @row
       and invitation.host == @end
       and invitation.session.pipe == @folder.pipe.name
       and invitation.days_overdue == @folder.pipe.days_overdue
+  }
+
+  // Its number is above any that the pipe has used, tonight or on an earlier night.
+  claim if succeeds and result is some(Wish { invitation, .. }) {
+    (if @folder.past.highest_number is some(highest) { invitation.session.number > highest })
+      and last PipeFolder.attempts returned found
+      and every attempt in found { invitation.session.number > attempt.number }
   }
 
   // It's marked suspicious when, and only when, the pipe has an unconfirmed leak.

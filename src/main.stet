@@ -84,6 +84,21 @@ fn open_earlier(folder: Path) -> Night {
 }
 
 fn plan_next_night(map: Pipes, folder: Path, earlier: Night, options: PlanOptions) {
+  // What's saved for each pipe is just what `go_on` gave it, from what was read of the earlier
+  // night.
+  claim before night.create(_, plan) {
+    (last read_histories(source) returned before
+        and source.folder.display() == earlier.folder.display())
+      and (last survey.go_on(map, before, _) returned histories)
+      and plan.pipes.size == histories.size
+      and every at, history in histories {
+        plan.pipes[at] == history.pipe and plan.past_of(history.pipe.name) == history.past
+      }
+  }
+
+  // Apart from creating the new night, it only reads.
+  claim never uses files except [files.read, night.create]
+
   if io.is_within(folder, earlier.folder) {
     fail error.other("the new night's folder has to be outside {earlier.folder.display()}")
   }
@@ -129,7 +144,9 @@ fn print_report(tonight: Night) {
     histories.size == tonight.plan.pipes.size and every at, history in histories {
       history.pipe == tonight.plan.pipes[at]
         and any PipeFolder.attempts(folder) returned found {
-          folder.pipe == history.pipe and found == history.attempts
+          folder.pipe == history.pipe
+            and folder.past == tonight.plan.past_of(history.pipe.name)
+            and found == history.attempts
         }
     }
   }

@@ -128,6 +128,15 @@ pub fn PipeFolder.attempts(edit self) -> List<Attempt> {
     every at in 1..result.size { result[at - 1].number < result[at].number }
   }
 
+  // All that carried over are there. The rest have numbers that no earlier night used, so a session
+  // that was forgotten isn't among them.
+  claim @past == old @past
+  claim if succeeds {
+    result.starts_with(@past.attempts) and every attempt in result[@past.attempts.size..] {
+      if @past.highest_number is some(highest) { attempt.number > highest }
+    }
+  }
+
   // No finding is made up here. Each carried over, or is what judging that session's recordings
   // gave.
   claim if succeeds {
@@ -153,6 +162,8 @@ pub fn PipeFolder.attempts(edit self) -> List<Attempt> {
     }
   })
 
+  prove every at in 0..tonights.size { tonights[at].number == numbers[at] }
+  prove every number in numbers { @past.leaves_free(number) }
   @past.attempts + tonights
 }
 
