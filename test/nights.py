@@ -23,19 +23,23 @@ def torus(side):
     return pipes
 
 
-def plan(pipes, session_ms, traffic):
+def write_map(pipes, traffic):
     rows = ["pipe,from,to,days_overdue,leak_at,leak_size,traffic,taps"]
     for pipe in pipes:
         leak = "," if pipe.leak_at is None else f"{pipe.leak_at},3"
         rows.append(f"{pipe.name},{pipe.ends[0]},{pipe.ends[1]},0,{leak},{traffic},0")
     Path("map.csv").write_text("\n".join(rows))
+
+
+def plan(pipes, session_ms, traffic):
+    write_map(pipes, traffic)
     settings = ["--session", f"{session_ms}ms", "--night", "4m"]
     subprocess.run([PROGRAM, "plan", "map.csv", "night", *settings], check=True)
 
 
-def read_report():
+def read_report(folder="night"):
     """Returns the pipes in each section, by its title as far as a comma."""
-    report = subprocess.run([PROGRAM, "report", "night"], check=True, capture_output=True, text=True)
+    report = subprocess.run([PROGRAM, "report", folder], check=True, capture_output=True, text=True)
     sections = {}
     for section in report.stdout.split("\n\n"):
         title, *rows = section.splitlines()

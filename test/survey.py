@@ -1,0 +1,65 @@
+#!/usr/bin/env python3
+"""Carries a town of 288 pipes through two nights that are too short, and then a long one."""
+import shutil
+import subprocess
+import time
+from pathlib import Path
+
+import nights
+
+pipes = nights.torus(12)
+nights.write_map(pipes, traffic=20)
+
+
+def plan(folder, *options):
+    command = [nights.PROGRAM, "plan", "map.csv", folder, "--session", "500ms", *options]
+    return subprocess.run(command, capture_output=True, text=True)
+
+
+def run(folder):
+    night = subprocess.run([nights.PROGRAM, "run", folder], capture_output=True, text=True)
+    assert night.returncode == 0, night.stderr[-2000:]
+
+
+def sessions(folder):
+    return {(path.parent.name, int(path.stem)) for path in Path(folder).glob("pipes/*/*.session")}
+
+
+def members(folder):
+    return {title: set(names) for title, names in nights.read_report(folder).items()}
+
+
+assert plan("n1", "--night", "3s").returncode == 0
+run("n1")
+held = sessions("n1")
+for earlier, folder, length in [("n1", "n2", "3s"), ("n2", "n3", "4m")]:
+    before = members(earlier)
+    assert plan(folder, "--after", earlier, "--night", length).returncode == 0
+    shutil.rmtree(earlier)
+    assert members(folder) == before
+
+    run(folder)
+    tonights = sessions(folder)
+    assert not tonights & held, "a session's number was used again"
+    assert not {name for name, _ in tonights} & (before["Suspect"] | before["Clear"])
+    held |= tonights
+
+last = members("n3")
+assert last["Suspect"] == {pipe.name for pipe in pipes if pipe.leak_at is not None}, last
+assert last["Clear"] == {pipe.name for pipe in pipes if pipe.leak_at is None}, last
+
+# This listener has a mended pipe, and waits for its neighbor until morning.
+assert plan("n4", "--after", "n3", "--mended", "p0", "--night", "4m").returncode == 0
+listener = subprocess.Popen([nights.PROGRAM, "listen", "n4", pipes[0].ends[0]])
+try:
+    while not list(Path("n4").glob("listeners/*.free")):
+        assert listener.poll() is None
+        time.sleep(0.01)
+    refused = plan("n5", "--after", "n4")
+    assert refused.returncode == 1 and "is still listening" in refused.stderr, refused
+    assert not Path("n5").exists()
+finally:
+    listener.kill()
+    listener.wait()
+
+assert plan("n5", "--after", "n4").returncode == 0 and members("n5")["Unheard"] == {"p0"}
