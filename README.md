@@ -40,7 +40,7 @@ own, directly after the suspect one:
 
 | Command | What it does |
 |-|-|
-| `plan MAP FOLDER` | Sets up a night in an empty folder. The night starts now and lasts for `--night` (60s). `--session` (1s) is a session's length, and `--seed` (1) chooses the readings |
+| `plan MAP FOLDER` | Sets up a night in an empty folder. The night starts now and lasts for `--night` (60s). `--session` (1s) is a session's length, and `--seed` (1) chooses the readings. `--after`, `--keep` and `--mended` go on from an earlier night, as below |
 | `listen FOLDER NAME` | Is one listener. Start them in any order, and kill, freeze or restart any of them |
 | `run FOLDER` | Starts a `listen` process for each listener, waits for them all, and reports |
 | `report FOLDER` | Reports on what has been recorded so far |
@@ -56,6 +56,56 @@ A map is a CSV file with a row for each pipe. The last four columns only make up
 | `leak_at`, `leak_size` | Where its leak is, in percent of the way from `from`, and how large, from 1 to 9. Both are empty if it has none |
 | `traffic` | The chance, in percent, that traffic spoils a session |
 | `taps` | The chance, in percent, that a running tap sounds like a leak, at a random place |
+
+## A survey of several nights
+
+A short night leaves work for the next one, which `--after` sets up.
+
+    $ tmp/pairs plan examples/town.csv tmp/mon --night 5s
+    Planned 9 pipes for 7 listeners.
+    $ tmp/pairs run tmp/mon
+    ...
+    $ tmp/pairs plan examples/town.csv tmp/tue --after tmp/mon --night 20s
+    Planned 9 pipes for 7 listeners.
+    Night 2: 1 suspect, 0 unconfirmed, 6 unheard, 2 clear.
+    $ tmp/pairs run tmp/tue
+    Suspect, strongest first:
+      mill-lane      strength 81  61% of the way from mill to church    sessions 1 and 2
+      bridge-street  strength 73  80% of the way from bridge to market  sessions 1 and 3
+      orchard-way    strength 60  15% of the way from school to farm    sessions 1 and 2  heard 1 night ago
+
+    Unconfirmed, strongest first: none
+
+    Unheard, most overdue first:
+      ring-road  301 days overdue  7 sessions spoiled by traffic
+
+    Clear:
+      church-street
+      market-row     heard 1 night ago
+      school-road    heard 1 night ago
+      farm-track
+      station-hill
+
+Each step is one night, whatever the date, and options aren't inherited. In the `Night` line, disputed
+pipes count as suspect.
+
+- A pipe carries over if the earlier map had one with the same name, `from` and `to`. Any other is
+  new. `plan` names on standard error each suspect or unconfirmed pipe that's left behind.
+- It keeps its sessions, so one tonight can confirm a leak that was heard yesterday. Suspect and clear
+  pipes get no more. A pipe was last *heard* in its latest session that was neither spoiled nor
+  unfinished.
+- It's one more day overdue than the night before. If you've changed its figure on the map since that
+  night, your figure stands, and counting goes on from it.
+
+| Option of `plan` | What it does |
+|-|-|
+| `--after EARLIER` | Goes on from the night in that folder, which may itself follow another |
+| `--keep N` (7) | A clear pipe that was last heard more than N nights ago falls due. It forgets its sessions, and is 0 days overdue unless you've just changed its figure |
+| `--mended PIPE` | That pipe forgets its sessions, whatever they showed. It can be given several times |
+
+`plan` copies what carries over, and leaves EARLIER unchanged, so you can run or delete that afterward.
+It plans nothing if EARLIER isn't a night, if a mended pipe isn't on the map, if the new folder is
+inside EARLIER, or if one of EARLIER's listeners is still running before its morning.
 
 ## How they pair off
 
@@ -121,7 +171,8 @@ Each proof is about one process. That the processes fit together, through the fi
 
 **Both ends, same session**
 - Proved: given a session's recordings, it gets a result exactly when there's one of it from each
-  end, and the result comes from comparing those two. A pipe's folder gives no result but those.
+  end, and the result comes from comparing those two. A pipe's folder gives no result but those, and
+  the ones that carried over.
 - Proved: a listener saves only its own end's readings, for the very session that was agreed, and
   only if it read the clock in every stretch that's a third of the session long.
 - Proved: a host looks for an acceptance only after it has removed a file. That the file is its
@@ -149,6 +200,20 @@ Each proof is about one process. That the processes fit together, through the fi
 - Only tested, against a plain model: turning those rows into text, the figures and session numbers
   in them, and the order of ties.
 
+**From one night to the next**
+- Proved: a pipe goes on only from one with the same name and ends, and does so whenever there is one.
+  It keeps every session as it was, unless it's mended or due, and then it keeps none. So a suspect or
+  unconfirmed pipe that carries over stays so, however old its leak, unless it's mended. The new plan
+  holds just that, and the pipes that are picked as left behind are exactly those that should be.
+- Proved: the sessions listed for a pipe are all those that carried over, and then only ones with
+  numbers that no earlier night used. So none counts twice, and a forgotten one never counts again.
+  The number that a listener chooses for a session is above every one that it knows the pipe has had.
+- Proved, given how many nights ago a pipe was last heard: whether it falls due, and its days overdue.
+- Only tested, against a plain model: counting those nights, reading the options, saving the plan and
+  reading it back, the `Night` line and the `heard` column.
+- Only tested: that earlier setbacks don't count, what `plan` refuses, that the earlier night is left
+  unchanged, and that a kill or a power cut leaves the whole new night or none.
+
 **Dead or frozen listeners, and noisy streets**
 - Proved: a listener counts a pipe as settled only if it's suspect or clear, and it has synced that
   pipe's folder.
@@ -157,7 +222,8 @@ Each proof is about one process. That the processes fit together, through the fi
   junction needs time for two tries at each of its pipes, and for any idling before them.
 
 The tests run on a simulated machine, with kills, freezes, power cuts, disk faults and a clock that
-jumps. The scripts in test/ use real processes, with kills and freezes, and a town of 400 listeners.
+jumps. The scripts in test/ use real processes, with kills and freezes, a town of 400 listeners,
+and a survey of several nights.
 
 Checked at run time, with a panic: that a listener hosts only a session that its diary has room for,
 cancels only its latest booking, and acts only on invitations for its own pipes.
