@@ -15,6 +15,9 @@
    later session hears it.
 9. If `plan` is killed or the power fails, its folder holds either the whole new night, or nothing
    that `run` or `report` accepts.
+10. Flipping a row's `from` and `to` never makes a pipe new, and never leaves it behind. A leak that
+    was heard on it stays at the same spot in the ground.
+11. In a survey where no row flips, every session carries over exactly as it was heard.
 
 ## Other rules
 - A session hears a leak if its strongest place has a strength of 30, or its two strongest add up to
@@ -75,8 +78,12 @@
 - The night's folder has to be on a local disk, and its listeners run as one user.
 
 ## Other rules, from one night to the next
-- Only the night just before is compared with the map. A pipe that was off the map for a night, or
-  whose `from` and `to` were swapped, is new, and its sessions are numbered from 1.
+- Only the night just before is compared with the map. A pipe that was off the map for a night is
+  new, and its sessions are numbered from 1.
+- When a row flips, each earlier session's place is measured again from tonight's `from`, before any
+  are compared or averaged. An average is rounded down, so 61% and 62% are reported as 61%, and as 38%
+  from the other end.
+- Sessions that an older release left behind when a row flipped aren't brought back.
 - A pipe that carries over never uses a session number again, even that of a session that was
   unfinished or forgotten. A file in tonight's folder with such a number is ignored.
 - Earlier sessions carry over as they were judged when `plan` read them. One that was unfinished, or
@@ -85,8 +92,8 @@
   whatever the count had reached. The count stops at the largest figure that a map can give.
 - Mending a pipe doesn't change its days overdue. A mended pipe that's also due is 0 days overdue, like
   any that's due. Mending a new pipe does nothing.
-- A suspect or unconfirmed pipe is left behind if its ends have changed, too. It's named even if it's
-  mended.
+- A suspect or unconfirmed pipe is left behind if either of its listeners has changed, too. It's
+  named even if it's mended, with its ends in the earlier map's order.
 - A listener that's frozen, or sitting out after a restart, is still running. One that starts just as
   `plan` looks at it waits for that look to end, and isn't refused.
 - `plan` refuses a folder that's inside the earlier night's, since that would change the earlier
