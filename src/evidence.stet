@@ -48,6 +48,12 @@ fn Recording.is_of(self, pipe: Name, number: Int, end: End) -> Bool {
 // Whether the session told nothing about the pipe, so that it has to be repeated.
 pub fn Attempt.is_wasted(self) -> Bool { @finding is none | some(:traffic) }
 
+// The same session, with any leak's place measured from the pipe's other end.
+pub fn Attempt.flipped(self) -> Attempt {
+  some(:leak(leak)) = @finding else return self
+  Attempt { ..self, finding: :leak(Leak { ..leak, place: 100 - leak.place }) }
+}
+
 pub data Sighting { session: Int, leak: Leak }
 
 pub type Standing =

@@ -1,5 +1,5 @@
 // What a pipe brings with it from earlier nights. It's copied into tonight's plan, so that nothing
-// depends on an earlier night's folder.
+// depends on an earlier night's folder. Its leaks' places are measured from tonight's `from`.
 import json { Json }
 import ./evidence { Attempt }
 

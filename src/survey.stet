@@ -1,5 +1,5 @@
 // How a survey goes on from one night to the next.
-import ./evidence
+import ./evidence { Attempt }
 import ./past { Past }
 import ./report { History }
 import ./town { Name, Pipe }
@@ -45,8 +45,14 @@ pub fn leaks_left_behind(map: [Pipe], earlier: [History]) -> List<History> {
   )
 }
 
-// Two nights' maps have the same pipe only if all of these match.
-fn identity(pipe: Pipe) -> (Name, Name, Name) { (pipe.name, pipe.from, pipe.to) }
+// Two nights' maps have the same pipe only if its name and listeners match, in either order.
+fn identity(pipe: Pipe) -> (Name, Name, Name) {
+  if pipe.from < pipe.to {
+    (pipe.name, pipe.from, pipe.to)
+  } else {
+    (pipe.name, pipe.to, pipe.from)
+  }
+}
 
 spec fn is_same(one: Pipe, other: Pipe) -> Bool {
   one.name == other.name and one.from == other.from and one.to == other.to
@@ -115,13 +121,15 @@ fn carry_over(pipe: Pipe, earlier: History, forgetting: Forgetting) -> History {
   past = if is_due or forgetting.mended.has(pipe.name) {
     Past { highest_number, figure_on_map: pipe.days_overdue }
   } else {
-    Past {
-      attempts: earlier.attempts,
-      highest_number,
-      last_heard,
-      figure_on_map: pipe.days_overdue,
-    }
+    attempts = measured_from(pipe.from, earlier)
+    Past { attempts, highest_number, last_heard, figure_on_map: pipe.days_overdue }
   }
 
   History { pipe: Pipe { ..pipe, days_overdue }, attempts: past.attempts, past }
+}
+
+// Tonight's sessions will measure places from this listener, so the earlier ones have to as well.
+fn measured_from(listener: Name, earlier: History) -> List<Attempt> {
+  if listener == earlier.pipe.from { return earlier.attempts }
+  earlier.attempts.map(attempt => attempt.flipped())
 }

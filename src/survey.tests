@@ -47,11 +47,54 @@ test "a disputed pipe counts as suspect" {
   })
 }
 
-test "a pipe is new unless its name and both of its ends are the same" {
+test "a pipe is new unless its name and both of its listeners are the same" {
   after_a_night("ab,a,b,5,,,0,0", () => {
-    write_file("map.csv", header + each("ba,a,b", "ab,b,a", "ab,a,c", "ab,c,b") + ",5,,,0,0")
+    row = each("ba,a,b", "ba,b,a", "ab,a,c", "ab,c,a", "ab,c,b", "ab,b,c")
+    write_file("map.csv", header + row + ",5,,,0,0")
     _ = succeed("plan map.csv night --after first")
     expect succeed("report night").contains("  5 days overdue  no session was held")
+  })
+}
+
+test "pipes carry over without a word however often they flip, and a leak stays where it is" {
+  flipped = "leaky,b,a,0,60,5,0,0\nsound,d,c,0,,,0,0\nnoisy,f,e,9,,,100,0"
+  after_a_night(three_kinds, () => {
+    // The sessions heard it at 39% and 40%, and their average is rounded down from either end.
+    expect succeed("report first").contains("39% of the way from a to b  sessions 1 and 2\n")
+    nights = [
+      (flipped, "60% of the way from b to a"),
+      (flipped, "60% of the way from b to a"),
+      (three_kinds, "39% of the way from a to b"),
+      (flipped, "60% of the way from b to a"),
+    ]
+
+    for at, (rows, place) in nights {
+      (night, earlier) = (at + 2, if at == 0 { "first" } else { "n{at + 1}" })
+      write_file("map.csv", header + rows)
+      expect run_command("plan map.csv n{night} --after {earlier}") == CommandResult {
+        stdout: "Planned 3 pipes for 6 listeners.\n"
+          + "Night {night}: 1 suspect, 0 unconfirmed, 1 unheard, 1 clear.\n",
+      }
+
+      report = succeed("report n{night}")
+      expect report.contains("{place}  sessions 1 and 2  heard {night - 1} night")
+      expect report.contains("noisy  {night + 8} days overdue  3 sessions spoiled")
+    }
+  })
+}
+
+test "after a flip, a session confirms a leak at the same spot, and not one at the same figure" {
+  (leak_at, ending) = each(
+    (80, "80% of the way from b to a  sessions 1 and 2"),
+    (20, "20% of the way from b to a  sessions 2 and 3  1 session disagreed"),
+  )
+
+  with_map("ab,a,b,0,20,5,0,0", () => {
+    _ = succeed("plan map.csv first --night 2s")
+    expect succeed("run first").contains("% of the way from a to b  session 1\n")
+    write_file("map.csv", header + "ab,b,a,0,{leak_at},5,0,0")
+    _ = succeed("plan map.csv night --after first")
+    expect succeed("run night").contains("{ending}\n")
   })
 }
 
@@ -183,11 +226,15 @@ test "--keep and --mended need --after, and --keep is 0 or more" {
 }
 
 test "each suspect or unconfirmed pipe that's left behind is named, and no other" {
-  with_map(three_kinds + "\nkept,g,h,0,40,5,0,0\nmoved,i,j,0,40,5,0,0", () => {
+  leaky_pipes = "kept,g,h,0,40,5,0,0\nflipped,k,l,0,40,5,0,0\nmoved,i,j,0,40,5,0,0"
+  with_map("{three_kinds}\n{leaky_pipes}", () => {
     (length, standing) = each(("10s", "suspect"), ("2s", "unconfirmed"))
     _ = succeed("plan map.csv first --night {length}")
     _ = succeed("run first")
-    write_file("map.csv", header + "kept,g,h,0,40,5,0,0\nmoved,j,i,0,40,5,0,0")
+    write_file(
+      "map.csv",
+      header + "kept,g,h,0,40,5,0,0\nflipped,l,k,0,60,5,0,0\nmoved,j,m,0,40,5,0,0",
+    )
     outcome = run_command("plan map.csv night --after first")
     expect outcome.exit_code == 0 and outcome.stderr == """
       pairs: {standing} pipe leaky, from a to b, is left behind

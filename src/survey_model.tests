@@ -5,24 +5,35 @@ import ./evidence { Attempt, Recording, Session }
 import ./plan { Plan }
 import ./report { History }
 import ./scene { header, with_map }
-import ./sound
+import ./sound { Leak }
 import ./town { End, Pipe }
 
 with scenarios
 
+// A leak is near listener a, or far from it, whichever way round the map has the pipe.
 type Event = unfinished | spoiled | quiet | near_leak | far_leak
 type Few = Int where 0 <= it <= 2
 type Events = List<Event> where it.size <= 3
 type OneInEight = Int where 0 <= it < 8
 
-data Step { figure: Few, keep: Few, change: OneInEight, events: Events }
+data Step { figure: Few, keep: Few, change: OneInEight, flips: Bool, events: Events }
 
 fn Step.is_mended(self) -> Bool { @change == 6 }
-fn Step.swaps_ends(self) -> Bool { @change == 7 }
+fn Step.changes_listener(self) -> Bool { @change == 7 }
 
 type Steps = List<Step> where it.size <= 6
 
-data Held { night: Int, event: Event, attempt: Attempt }
+data Held { night: Int, from: Text, event: Event, attempt: Attempt }
+
+fn Held.as_seen_from(self, listener: Str) -> Attempt {
+  match @attempt.finding {
+    some(:leak(leak)) if listener != @from => Attempt {
+      ..@attempt,
+      finding: :leak(Leak { ..leak, place: 100 - leak.place }),
+    }
+    else => @attempt
+  }
+}
 
 data Model {
   pipe: Pipe = Pipe { name: "ab", from: "a", to: "b", days_overdue: 0 },
@@ -47,8 +58,11 @@ fn Model.section(self) -> Text {
 
 fn Model.go_on(edit self, step: Step) {
   @night += 1
-  if step.swaps_ends() {
-    pipe = Pipe { name: "ab", from: @pipe.to, to: @pipe.from, days_overdue: step.figure }
+  if step.flips { @pipe = Pipe { ..@pipe, from: @pipe.to, to: @pipe.from } }
+  if step.changes_listener() {
+    other = "b{@night}"
+    (from, to) = if @pipe.from == "a" { ("a", other[..]) } else { (other[..], "a") }
+    pipe = Pipe { name: "ab", from, to, days_overdue: step.figure }
     self = Model { pipe, figure: step.figure, night: @night }
     return
   }
@@ -66,10 +80,11 @@ fn Model.go_on(edit self, step: Step) {
 
 // Writes the files that two listeners would leave.
 fn Model.hold(edit self, event: Event) {
+  (near, far) = if @pipe.from == "a" { (10, 90) } else { (90, 10) }
   street = match event {
     :spoiled => Pipe { ..@pipe, traffic: 100 }
-    :near_leak => Pipe { ..@pipe, leak_at: 10, leak_size: 5 }
-    :far_leak => Pipe { ..@pipe, leak_at: 90, leak_size: 5 }
+    :near_leak => Pipe { ..@pipe, leak_at: near, leak_size: 5 }
+    :far_leak => Pipe { ..@pipe, leak_at: far, leak_size: 5 }
     :unfinished | :quiet => @pipe
   }
 
@@ -83,13 +98,17 @@ fn Model.hold(edit self, event: Event) {
   }
 
   finding = if event is :unfinished { none } else { sound.correlate(readings[0], readings[1]) }
-  @held.push(Held { night: @night, event, attempt: Attempt { number, finding } })
+  @held.push(Held { night: @night, from: @pipe.from, event, attempt: Attempt { number, finding } })
   @next_number += 1
 }
 
 // It's the report of a single night with the same sessions, but for the last column.
 fn Model.check_report(self) {
-  history = History { pipe: @pipe, attempts: @held.map(session => session.attempt) }
+  history = History {
+    pipe: @pipe,
+    attempts: @held.map(session => session.as_seen_from(@pipe.from)),
+  }
+
   age = match @night - (@last_heard() else @night) {
     0 => ""
     1 => "  heard 1 night ago"
@@ -104,7 +123,7 @@ fn Model.check_report(self) {
 }
 
 fn Model.plan_next_night(edit self, step: Step) {
-  is_left_behind = step.swaps_ends() and @section() is "suspect" | "unconfirmed"
+  is_left_behind = step.changes_listener() and @section() is "suspect" | "unconfirmed"
   @go_on(step)
   write_file("map.csv", header + "ab,{@pipe.from},{@pipe.to},{step.figure},,,0,0")
   options = "--keep {step.keep}" + if step.is_mended() { " --mended ab" } else { "" }

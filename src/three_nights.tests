@@ -118,8 +118,8 @@ fn check_wednesday() {
 
     Unheard, most overdue first:
       ab  32 days overdue  no session was held
-      gh  5 days overdue   no session was held
       cd  0 days overdue   no session was held
+      gh  0 days overdue   no session was held
 
     Clear:
       de  heard 1 night ago
