@@ -80,12 +80,25 @@ pub spec fn two_agree(attempts: [Attempt]) -> Bool {
   }
 }
 
+spec fn is_from(sighting: Sighting, attempt: Attempt) -> Bool {
+  attempt.number == sighting.session
+    and attempt.finding is some(:leak(leak))
+    and leak == sighting.leak
+}
+
 spec fn was_heard(sighting: Sighting, attempts: [Attempt]) -> Bool {
-  any attempt in attempts {
-    attempt.number == sighting.session
-      and attempt.finding is some(:leak(leak))
-      and leak == sighting.leak
-  }
+  any attempt in attempts { is_from(sighting, attempt) }
+}
+
+// The sessions at these two positions agree, and no pair before them does.
+spec fn is_first_pair(attempts: [Attempt], one: Int, other: Int) -> Bool {
+  0 <= one < attempts.size
+    and 0 <= other < attempts.size
+    and confirms(attempts[one], attempts[other])
+    and (every at in 0..other { not confirms(attempts[one], attempts[at]) })
+    and every before in 0..one {
+      every at in 0..attempts.size { not confirms(attempts[before], attempts[at]) }
+    }
 }
 
 pub fn standing(attempts: [Attempt]) -> Standing {
@@ -101,6 +114,24 @@ pub fn standing(attempts: [Attempt]) -> Standing {
   }
 
   claim if result is :unconfirmed(latest) { was_heard(latest, attempts) }
+
+  // They're from the first pair that agrees, or else from the latest session that heard a leak.
+  claim if result is :suspect(first, second) {
+    any one in 0..attempts.size {
+      any other in 0..attempts.size {
+        is_first_pair(attempts, one, other)
+          and is_from(first, attempts[one])
+          and is_from(second, attempts[other])
+      }
+    }
+  }
+
+  claim if result is :unconfirmed(latest) {
+    any at in 0..attempts.size {
+      is_from(latest, attempts[at])
+        and every later in at + 1..attempts.size { attempts[later].finding is not some(:leak(_)) }
+    }
+  }
 
   // A pipe is unheard when, and only when, every session was broken off or spoiled.
   claim (result is :unheard)
@@ -121,10 +152,17 @@ pub fn standing(attempts: [Attempt]) -> Standing {
     attempts.count(attempt => attempt.finding is some(:quiet)) < 2
   }
 
-  for one in attempts {
+  for one_at, one in attempts {
+    invariant every before in 0..one_at {
+      every at in 0..attempts.size { not confirms(attempts[before], attempts[at]) }
+    }
+
     first = one.sighting() else continue
-    for other in attempts {
+    for other_at, other in attempts {
+      invariant every at in 0..other_at { not confirms(one, attempts[at]) }
+
       if other.sighting() is some(second) and first.agrees_with(second) {
+        prove is_first_pair(attempts, one_at, other_at)
         return :suspect(first, second)
       }
     }
@@ -167,4 +205,38 @@ fn Sighting.agrees_with(self, other: Sighting) -> Bool {
 
 fn Sighting.is_near(self, other: Sighting) -> Bool {
   (@leak.place - other.leak.place).abs() <= place_tolerance
+}
+
+// It's the same sound at the same spot in the ground, measured from opposite ends.
+spec fn is_same_spot(one: Leak, other: Leak) -> Bool {
+  one.strength == other.strength and one.place + other.place == 100
+}
+
+// They're the same sessions, but for the end that places are measured from.
+pub spec fn are_mirrored(ones: [Attempt], others: [Attempt]) -> Bool {
+  ones.size == others.size and every at in 0..ones.size {
+    ones[at].number == others[at].number and match (ones[at].finding, others[at].finding) {
+      (some(:leak(a)), some(:leak(b))) => is_same_spot(a, b)
+      (a, b) => a == b
+    }
+  }
+}
+
+spec fn Sighting.mirrors(self, other: Sighting) -> Bool {
+  @session == other.session and is_same_spot(@leak, other.leak)
+}
+
+// It's the same verdict, from the same sessions.
+pub spec fn Standing.mirrors(self, other: Standing) -> Bool {
+  match (self, other) {
+    (:suspect(a, b), :suspect(c, d)) => a.mirrors(c) and b.mirrors(d)
+    (:unconfirmed(a), :unconfirmed(b)) => a.mirrors(b)
+    (:clear, :clear) | (:unheard, :unheard) => true
+    else => false
+  }
+}
+
+// Which end a pipe is measured from makes no difference to how it's judged.
+pub proof fn mirroring_keeps_standing(ones: [Attempt], others: [Attempt]) {
+  claim if are_mirrored(ones, others) { standing(ones).mirrors(standing(others)) }
 }

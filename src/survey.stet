@@ -12,7 +12,7 @@ pub data Forgetting { keep: NightCount, mended: Set<Text> }
 
 // Returns each pipe on the map as it stands before the new night's first session.
 pub fn go_on(map: [Pipe], earlier: [History], forgetting: Forgetting) -> List<History> {
-  // A pipe goes on from the one with its name and ends. If there's none, it has no past.
+  // A pipe goes on from the one with its name and listeners. If there's none, it has no past.
   claim result.size == map.size and every at, pipe in map {
     if any history in earlier { is_same(history.pipe, pipe) } {
       any history in earlier {
@@ -55,7 +55,9 @@ fn identity(pipe: Pipe) -> (Name, Name, Name) {
 }
 
 spec fn is_same(one: Pipe, other: Pipe) -> Bool {
-  one.name == other.name and one.from == other.from and one.to == other.to
+  one.name == other.name
+    and ((one.from == other.from and one.to == other.to)
+      or (one.from == other.to and one.to == other.from))
 }
 
 spec fn has_leak(history: History) -> Bool {
@@ -72,17 +74,24 @@ spec fn falls_due(history: History, keep: Int) -> Bool {
 fn carry_over(pipe: Pipe, earlier: History, forgetting: Forgetting) -> History {
   claim result.pipe == Pipe { ..pipe, days_overdue: result.pipe.days_overdue }
 
-  // It keeps every session as it was, unless it's mended or due, and then it keeps none.
+  // It keeps every session, unless it's mended or due, and then it keeps none. A flip changes only
+  // the end that a leak's place is measured from.
   claim result.attempts == result.past.attempts
   claim if forgetting.mended.has(pipe.name) or falls_due(earlier, forgetting.keep) {
     result.attempts.is_empty()
-  } else {
+  } else if pipe.from == earlier.pipe.from {
     result.attempts == earlier.attempts
+  } else {
+    evidence.are_mirrored(result.attempts, earlier.attempts)
   }
 
   // However old it is, a leak is never dropped from the report unless its pipe was mended.
   claim if has_leak(earlier) and not forgetting.mended.has(pipe.name) {
-    evidence.standing(result.attempts) == evidence.standing(earlier.attempts)
+    if pipe.from == earlier.pipe.from {
+      evidence.standing(result.attempts) == evidence.standing(earlier.attempts)
+    } else {
+      evidence.standing(result.attempts).mirrors(evidence.standing(earlier.attempts))
+    }
   }
 
   // No number that it has ever used is free again, whatever it has forgotten.
@@ -122,6 +131,7 @@ fn carry_over(pipe: Pipe, earlier: History, forgetting: Forgetting) -> History {
     Past { highest_number, figure_on_map: pipe.days_overdue }
   } else {
     attempts = measured_from(pipe.from, earlier)
+    proof evidence.mirroring_keeps_standing(attempts, earlier.attempts)
     Past { attempts, highest_number, last_heard, figure_on_map: pipe.days_overdue }
   }
 
