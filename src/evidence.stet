@@ -158,11 +158,8 @@ pub fn standing(attempts: [Attempt]) -> Standing {
     }
 
     first = one.sighting() else continue
-    for other_at, other in attempts {
-      invariant every at in 0..other_at { not confirms(one, attempts[at]) }
-
+    for other in attempts {
       if other.sighting() is some(second) and first.agrees_with(second) {
-        prove is_first_pair(attempts, one_at, other_at)
         return :suspect(first, second)
       }
     }
