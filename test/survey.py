@@ -1,5 +1,9 @@
 #!/usr/bin/env python3
-"""Carries a town of 288 pipes through two nights that are too short, and then a long one."""
+"""Carries a town of 288 pipes through two nights that are too short, and then a long one.
+
+Some of its rows flip each night, some on just one, and some never.
+"""
+import re
 import shutil
 import subprocess
 import time
@@ -29,16 +33,36 @@ def members(folder):
     return {title: set(names) for title, names in nights.read_report(folder).items()}
 
 
+def flipped(pipe):
+    leak_at = None if pipe.leak_at is None else 100 - pipe.leak_at
+    return nights.Pipe(pipe.name, pipe.ends[::-1], leak_at)
+
+
+def check_places(folder):
+    """Each leak is within a reading's 1% of where tonight's map has it, from tonight's `from`."""
+    report = subprocess.check_output([nights.PROGRAM, "report", folder], text=True)
+    rows = re.findall(r"(\S+) +strength \d+ +(\d+)% of the way from (\S+) to (\S+)", report)
+    assert len(rows) == report.count("strength")
+    by_name = {pipe.name: pipe for pipe in pipes}
+    for name, place, *ends in rows:
+        pipe = by_name[name]
+        assert tuple(ends) == pipe.ends and abs(int(place) - pipe.leak_at) <= 1, (pipe, place, ends)
+
+
 assert plan("n1", "--night", "3s").returncode == 0
 run("n1")
 held = sessions("n1")
-for earlier, folder, length in [("n1", "n2", "3s"), ("n2", "n3", "4m")]:
+for earlier, folder, length, flip_every in [("n1", "n2", "3s", 2), ("n2", "n3", "4m", 3)]:
     before = members(earlier)
-    assert plan(folder, "--after", earlier, "--night", length).returncode == 0
+    pipes = [flipped(pipe) if row % flip_every == 0 else pipe for row, pipe in enumerate(pipes)]
+    nights.write_map(pipes, traffic=20)
+    planned = plan(folder, "--after", earlier, "--night", length)
+    assert planned.returncode == 0 and planned.stderr == "", planned
     shutil.rmtree(earlier)
     assert members(folder) == before
 
     run(folder)
+    check_places(folder)
     tonights = sessions(folder)
     assert not tonights & held, "a session's number was used again"
     assert not {name for name, _ in tonights} & (before["Suspect"] | before["Clear"])
