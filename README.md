@@ -89,8 +89,12 @@ A short night leaves work for the next one, which `--after` sets up.
 Each step is one night, whatever the date, and options aren't inherited. In the `Night` line, disputed
 pipes count as suspect.
 
-- A pipe carries over if the earlier map had one with the same name, `from` and `to`. Any other is
-  new. `plan` names on standard error each suspect or unconfirmed pipe that's left behind.
+- A pipe carries over if the earlier map had one with the same name and the same two listeners, in
+  either order. Any other is new. `plan` names on standard error each suspect or unconfirmed pipe
+  that's left behind.
+- A row's `from` and `to` may flip on any number of nights. The report follows tonight's map, so a
+  leak that was 30% of the way from mill to church is then 70% of the way from church to mill.
+  `leak_at` is measured from tonight's `from` too, so change it to match when you flip a row.
 - It keeps its sessions, so one tonight can confirm a leak that was heard yesterday. Suspect and clear
   pipes get no more. A pipe was last *heard* in its latest session that was neither spoiled nor
   unfinished.
@@ -201,16 +205,19 @@ Each proof is about one process. That the processes fit together, through the fi
   in them, and the order of ties.
 
 **From one night to the next**
-- Proved: a pipe goes on only from one with the same name and ends, and does so whenever there is one.
-  It keeps every session as it was, unless it's mended or due, and then it keeps none. So a suspect or
-  unconfirmed pipe that carries over stays so, however old its leak, unless it's mended. The new plan
-  holds just that, and the pipes that are picked as left behind are exactly those that should be.
+- Proved: a pipe goes on only from one with the same name and listeners, in either order, and does so
+  whenever there is one. It keeps every session, unless it's mended or due, and then it keeps none.
+  They're exactly as they were, except that a flip measures each leak's place from the other end. So a
+  suspect or unconfirmed pipe that carries over stays so, by the same sessions and at the same spot,
+  however old its leak, unless it's mended. The new plan holds just that, and the pipes that are picked
+  as left behind are exactly those that should be.
 - Proved: the sessions listed for a pipe are all those that carried over, and then only ones with
   numbers that no earlier night used. So none counts twice, and a forgotten one never counts again.
   The number that a listener chooses for a session is above every one that it knows the pipe has had.
 - Proved, given how many nights ago a pipe was last heard: whether it falls due, and its days overdue.
 - Only tested, against a plain model: counting those nights, reading the options, saving the plan and
-  reading it back, the `Night` line and the `heard` column.
+  reading it back, the `Night` line, the `heard` column, and that a flip doesn't change whether a pipe
+  is disputed.
 - Only tested: that earlier setbacks don't count, what `plan` refuses, that the earlier night is left
   unchanged, and that a kill or a power cut leaves the whole new night or none.
 
@@ -223,7 +230,7 @@ Each proof is about one process. That the processes fit together, through the fi
 
 The tests run on a simulated machine, with kills, freezes, power cuts, disk faults and a clock that
 jumps. The scripts in test/ use real processes, with kills and freezes, a town of 400 listeners,
-and a survey of several nights.
+and a survey of several nights whose rows flip.
 
 Checked at run time, with a panic: that a listener hosts only a session that its diary has room for,
 cancels only its latest booking, and acts only on invitations for its own pipes.
