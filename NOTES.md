@@ -75,6 +75,8 @@
   killed, it prints the report and exits with 1. That includes one that was in a long session when
   the clock was set past morning. Its listeners die with it, and running it again carries on the
   same night.
+- If some listeners are already running, `run` starts the others first, and gives those up to a second
+  to die. One that's still there then has its second copy refused, which counts as a failure.
 - The night's folder has to be on a local disk, and its listeners run as one user.
 
 ## Other rules, from one night to the next

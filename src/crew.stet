@@ -11,15 +11,27 @@ const grace = 10s
 // Morning is by the wall clock, which may be set, so no timer can be started for it in advance.
 const clock_check_interval = 1s
 
+// The listeners of a `run` that was just killed keep their locks for a moment, and whoever starts
+// it again can't wait for them, since they aren't its children.
+const time_to_die = 1s
+
 // Waits for them all, and returns whether each ended as it should. They die with this process.
 pub fn run(tonight: Night) -> Bool {
   var crew = Children<Name>.new(max_queued_bytes: 0)
   names = town.listeners(tonight.plan.pipes)
+  var lingering = List<Name>()
   for name in names {
-    command: Command = "/proc/self/exe listen {any_argument(tonight.folder)} {any_argument(name)}"
-    started = exec.start(command, exec.Start { error: :inherit })
-    if not crew.add(name, started) { panic("each listener is listed once") }
+    if is_lingering(tonight, name) { lingering.push(name) } else { start(edit crew, tonight, name) }
   }
+
+  // One that outlasts this wait is really running, and its second copy is refused.
+  _ = tasks.within(time_to_die, () => {
+    while lingering.any(name => is_lingering(tonight, name)) {
+      if tasks.sleep(10ms) is not :woke { break }
+    }
+  })
+
+  for name in lingering { start(edit crew, tonight, name) }
 
   var all_succeeded = true, is_morning = false
   while not crew.is_empty() {
@@ -38,6 +50,17 @@ pub fn run(tonight: Night) -> Bool {
   }
 
   all_succeeded
+}
+
+// If its lock can't be read, the listener is started all the same, and says what's wrong itself.
+fn is_lingering(tonight: Night, name: Name) -> Bool {
+  tonight.is_on_duty(name) catch _ { false }
+}
+
+fn start(edit crew: Children<Name>, tonight: Night, name: Name) {
+  command: Command = "/proc/self/exe listen {any_argument(tonight.folder)} {any_argument(name)}"
+  started = exec.start(command, exec.Start { error: :inherit })
+  if not crew.add(name, started) { panic("each listener is listed once") }
 }
 
 fn trouble(status: exec.ExitStatus) -> LogLine? {

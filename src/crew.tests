@@ -1,13 +1,38 @@
-// When `run` gives up on its listeners.
+// When `run` starts its listeners, and when it gives up on them.
 import tasks
 import server/scenarios { move_clock, start_command, wait }
 import ./main
-import ./scene { header, with_map }
+import ./scene { files_ending_in, header, listed_as, start_listeners, with_map, with_night }
 
 with scenarios
 
 // The street is never quiet, so neither listener leaves before morning.
 const noisy = "ab,a,b,0,,,100,0"
+
+test "a listener that's still dying as `run` starts is replaced" {
+  with_night("ab,a,b,0,40,5,0,0", 1m, () => {
+    dying = start_command("listen night a")
+    wait(1s)
+    night = start_command("run night")
+    wait(each(1ms, 30ms, 900ms))
+    dying.signal(:kill)
+    expect night.wait_for_exit(2m) == 0 and not night.stderr().contains("pairs:")
+    expect listed_as("Suspect") == ["ab"]
+  })
+}
+
+test "a listener that stays isn't started twice, and doesn't hold up the others" {
+  with_night("ab,a,b,0,,,100,0\ncd,c,d,0,,,0,0", 10s, () => {
+    _ = start_listeners(["a"])
+    wait(1s)
+    night = start_command("run night")
+    wait(500ms)
+    expect files_ending_in(".free").size == 4
+    wait(1s)
+    expect night.stderr().contains("another process is already listening as a")
+    expect night.wait_for_exit(1m) == 1 and listed_as("Clear") == ["cd"]
+  })
+}
 
 test "a clock that's set back doesn't get healthy listeners killed before morning" {
   with_map(noisy, () => {
