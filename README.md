@@ -131,106 +131,113 @@ inside EARLIER, or if one of EARLIER's listeners is still running before its mor
 
 ## What's proved, and what's only tested
 
-Each proof is about one process. That the processes fit together, through the files, is only tested.
+A *notice* is how long before its session an invitation goes out: half a session, or 2 seconds if
+that's less. The *host* sends an invitation, and the *guest* receives it.
 
-**One session at a time**
-- Proved: while a listener runs, it invites or accepts only after booking that session in its diary,
-  whose sessions never overlap. It cancels a booking only if it withdrew in time or accepted too
-  late, and it listens only to sessions that were agreed.
-- Proved, for restarts: it books nothing before it has posted its card, and nothing that starts more
-  than a notice after a time that it read from the clock. If it finds an earlier run's card, it
-  sleeps for a notice and a session before it posts its own.
-- Only tested: that the card is still there to be found, and that a second copy of a listener is
-  refused. So is refilling the diary from the sessions that were agreed before, which is what keeps
-  them apart if the clock is set back.
+Three gaps apply to every rule below.
+- Each proof is about one process. That the processes fit together, through the files, is only tested.
+  That includes finding and decoding the files, and all that `run` does.
+- No proof says that a pipe ever gets heard. That's only tested.
+- Nothing checks that a recording is from tonight's listeners. If you delete or move a night's folder
+  while they're running, and plan another in its place, their sessions count in the new night, and a
+  leaking pipe can be called clear. So stop them first. REVIEWS.md has the case.
 
-**No circle of waiting**
-- Proved of the rule for picking: in a circle of invitations of any size, it tells some listener to
-  accept. It also tells the best invitation's host to keep it out, and its guest to take it.
-- Proved of real invitations: each is from its sender's own end of a pipe on the map, and a listener
-  has one out at a time. So two listeners' invitations never tie, and there's always a best one.
-- Proved of a running listener: it applies that rule to the open invitations that it has just read
-  from all of its unsettled pipes. It accepts only what's picked, and pauses only if nothing is, or
-  its diary has no room for it. It keeps its own invitation out until a better one is picked, the
-  guest won't be free in time, or it finds that it has lapsed.
-- Only tested: that a posted invitation reaches its guest, when one lapses, and telling from a card
-  whether its listener will be free.
+**A listener is never in two sessions**
+- Proved: while it runs, it books each session before offering or accepting it, and its bookings never
+  overlap. It cancels one only if it withdrew in time or accepted too late. It listens only to
+  sessions that were agreed.
+- Proved, for restarts: it promises nothing until it has posted its card, and nothing that starts more
+  than a notice ahead. If it finds an earlier run's card, it first sleeps for a notice and a session.
+- Only tested: that the card is still there to be found, that a second copy of a listener is refused,
+  and that a restarted listener keeps clear of its earlier sessions if the clock is set back.
 
-**Urgent pipes first**
-- Proved of the rule for ranking: it chooses the invitation that's demoted least, and among those a
-  suspicious pipe, and then the most overdue.
-- Only tested: counting a pipe's demotions, and that listeners do invite in that order.
+**A circle of invitations never leaves everyone waiting**
+- Proved of the rule for choosing: in a circle of any size, it tells some listener to accept. Two
+  listeners' invitations never tie. It tells the best one's host to keep it open, and its guest to
+  accept it.
+- Proved: a listener applies that rule to the open invitations that it has just read from all the pipes
+  that it's still working on. It accepts only the one that the rule chooses. When there is one, it
+  tries to accept it or withdraws its own, unless that time is already booked.
+- Proved: it has one invitation open at a time. It withdraws that only for a better one, or when it
+  finds that the guest won't be free in time, or that the invitation has lapsed.
+- Only tested: that an invitation reaches its guest, when one lapses, and telling from a card whether
+  its listener will be free.
 
-**Standing idle**
-- Proved of the rule for a turn: of the pipes that it's given, it waits for just the most urgent one
-  in reach, if that's worth waiting for. It lists a pipe for the card exactly when none in reach is
-  more urgent.
-- Proved of a running listener: it holds back the invitation that it chose only if that rule says to
-  wait. A pipe is worth waiting for only if the neighbor's card, just read, lists it and says that the
-  neighbor is in a session. That session's end is less than a notice past, and at most two notices and
-  a session ahead. A listener posts such a card only for a session that was agreed.
-- Only tested: that the card is changed afterward, so that nobody waits for a listener that's waiting
-  itself. So are which pipes are in reach, that the most urgent pipe loses at most one turn at each
-  end, the short wait for a partner to save, and that a 12 by 12 grid keeps four fifths of its sessions.
+**Urgent pipes come first**
+- Proved of the rule for ranking: a pipe that keeps failing goes behind those that have failed less.
+  Apart from that, suspicious pipes come first, and then the most overdue.
+- Only tested: counting a pipe's failures, and that listeners do invite in that order.
 
-**Both ends, same session**
-- Proved: given a session's recordings, it gets a result exactly when there's one of it from each
-  end, and the result comes from comparing those two. A pipe's folder gives no result but those, and
-  the ones that carried over.
-- Proved: a listener saves only its own end's readings, for the very session that was agreed, and
-  only if it read the clock in every stretch that's a third of the session long.
+**A listener stands idle only for its most urgent pipe**
+- Proved: it holds back the invitation that it chose only for the most urgent of its available pipes,
+  and only if the neighbor's card lists that pipe and says that the neighbor is in a session. That
+  session's end must be less than a notice past, and at most two notices and a session ahead.
+- Proved: its own card says that it's in a session only for one that was agreed. The rule for the card
+  lists a pipe exactly when no available one is more urgent.
+- Only tested: which pipes are available, meaning that the other end is alive and the pipe isn't
+  resting after a failure. So is changing the card after a session, so that nobody waits for a
+  listener that's waiting itself, and the short wait for a partner to save.
+- Only tested: that the most urgent pipe loses at most one turn at each end, and that idling costs a
+  12 by 12 grid at most a fifth of its sessions.
+
+**A result counts only when both ends finished the same session**
+- Proved: a session's recordings give a result exactly when there's one of that session from each end,
+  and the result comes from comparing those two. A pipe has no other results, except those that
+  carried over.
+- Proved: a listener saves only its own end's readings, for the very session that was agreed, and never
+  if it was stopped for a third of the session at a stretch.
 - Proved: a host looks for an acceptance only after it has removed a file. That the file is its
-  invitation is only tested.
-- Only tested: that just one of an acceptance and a withdrawal can succeed, the limit of half a
-  session in all, that a listener that lost under a fifth does save, noticing that the clock was set,
-  finding and decoding the recordings, and the correlation.
+  invitation is only tested, and so is that an acceptance and a withdrawal can't both succeed.
+- Only tested: the limit of half a session in all, that a listener that lost under a fifth does save,
+  and noticing that the clock was set. So is the comparison itself: whether a session heard a leak,
+  where, and how strongly.
 
-**Two sessions agree**
-- Proved: given a pipe's sessions, it's judged suspect exactly when two with different numbers heard
-  a leak at most 2% apart, and the two sightings that come with the verdict are such a pair. A pipe's
-  folder never lists a session twice.
+**A pipe is suspect only after two separate sessions agree**
+- Proved: it's suspect exactly when two sessions with different numbers heard a leak at most 2% apart,
+  and the verdict comes with two such sessions. No session is counted twice.
 
-**No session after morning**
-- Proved: a listener neither proposes nor accepts a session that would end after morning.
+**No session ends after morning**
+- Proved: a listener neither offers nor accepts one that would.
 
-**The report**
-- Proved: it's made from the plan's pipes, each with the sessions that were listed for it. Each pipe
-  has exactly one row, in the section that its sessions call for, and there are no other rows. Rows
-  are in order of strength or days overdue. No pipe is clear unless a session was quiet, or two if
-  any heard a leak.
+**The report lists every pipe once**
+- Proved: each of the plan's pipes has exactly one row, in the section that its sessions call for, and
+  there are no other rows. Rows are in order of strength or days overdue. No pipe is clear unless a
+  session was quiet, or two if any heard a leak.
 - Proved: a suspect pipe is listed as disputed exactly when some session disagrees with the two that
-  agreed, and that section is left out exactly when it's empty. So no pipe in the suspect section ever
-  sounded quiet, or leaky in two places more than 6% apart.
+  agreed, and that section is left out exactly when it's empty. So a pipe in the suspect section never
+  sounded quiet, or leaky in two places more than 6% apart, since it was last new, mended or due.
 - Only tested, against a plain model: turning those rows into text, the figures and session numbers
   in them, and the order of ties.
 
-**From one night to the next**
-- Proved: a pipe goes on only from one with the same name and listeners, in either order, and does so
-  whenever there is one. It keeps every session, unless it's mended or due, and then it keeps none.
-  They're exactly as they were, except that a flip measures each leak's place from the other end. So a
-  suspect or unconfirmed pipe that carries over stays so, by the same sessions and at the same spot,
-  however old its leak, unless it's mended. The new plan holds just that, and the pipes that are picked
-  as left behind are exactly those that should be.
-- Proved: the sessions listed for a pipe are all those that carried over, and then only ones with
-  numbers that no earlier night used. So none counts twice, and a forgotten one never counts again.
-  The number that a listener chooses for a session is above every one that it knows the pipe has had.
+**Going on from a night loses no session, and counts none twice**
+- Proved: a pipe carries over exactly when the earlier night had one with the same name and listeners,
+  in either order. It keeps every session that `plan` found, unless it's mended or due, and then it
+  keeps none. The new plan holds just that.
+- Proved: the sessions are unchanged, except that a flip measures each leak's place from the other end.
+  So a suspect or unconfirmed pipe that carries over stays so, by the same sessions and at the same
+  spot, unless it's mended.
+- Proved: a pipe that carries over counts a new session only if its number is above all those that
+  `plan` found it had used, so a forgotten session never counts again. A listener chooses a number
+  above every one that it knows the pipe has had.
+- Proved: the pipes that are found to be left behind are exactly the suspect and unconfirmed ones that
+  don't carry over. That `plan` then names them is only tested.
 - Proved, given how many nights ago a pipe was last heard: whether it falls due, and its days overdue.
 - Only tested, against a plain model: counting those nights, reading the options, saving the plan and
   reading it back, the `Night` line, the `heard` column, and that a flip doesn't change whether a pipe
   is disputed.
-- Only tested: that earlier setbacks don't count, what `plan` refuses, that the earlier night is left
-  unchanged, and that a kill or a power cut leaves the whole new night or none.
+- Only tested: that earlier nights' failures don't hold a pipe back, what `plan` refuses, that the
+  earlier night is left unchanged, and that a kill or a power cut leaves the whole new night or none.
 
-**Dead or frozen listeners, and noisy streets**
-- Proved: a listener counts a pipe as settled only if it's suspect or clear, and it has synced that
-  pipe's folder.
-- Only tested: that such trouble doesn't keep other pipes from being heard, how long a pipe rests,
-  what outlasts a power cut, a pipe that runs out of session numbers, and all that `run` does. A
-  junction needs time for two tries at each of its pipes, and for any idling before them.
+**Dead or frozen listeners and noisy streets don't hold up other pipes**
+- Proved: a listener counts a pipe as finished only if it's suspect or clear, and it has synced that
+  pipe's folder to disk.
+- Only tested: that the other pipes do get heard, how long a pipe rests, what outlasts a power cut,
+  and a pipe that runs out of session numbers. The night has to be long enough for a listener to try
+  each of its pipes twice, and for any idling before those tries.
 
 The tests run on a simulated machine, with kills, freezes, power cuts, disk faults and a clock that
 jumps. The scripts in test/ use real processes, with kills and freezes, a town of 400 listeners,
 and a survey of several nights whose rows flip.
 
-Checked at run time, with a panic: that a listener hosts only a session that its diary has room for,
-cancels only its latest booking, and acts only on invitations for its own pipes.
+Three things are checked at run time, with a panic: that a listener hosts a session only if that time
+is free, cancels only its latest booking, and acts only on invitations for its own pipes.
