@@ -2,8 +2,9 @@
 // the latest night.
 import file_details
 import io
+import sim
 import server/scenarios { HostProcess, main_host, run_command, start_command, wait, write_file }
-import ./scene { header, with_map }
+import ./scene { expect_all_to_finish, files_in, header, with_map }
 
 with scenarios
 
@@ -13,7 +14,9 @@ const leaky_town = "q,a,b,9,,,0,0\np,a,b,1,50,9,0,0"
 // Each of these makes room for a new night at `tonight`. The old one is then in old/, or is gone.
 table Mishap | keeps_folder: Bool {
   deleted    | false
+  emptied    | false
   moved      | true
+  moved_out  | false  // The folder stays, and what's in it is moved.
   relinked   | true
 }
 
@@ -28,7 +31,12 @@ fn plan_old_night(mishap: Mishap) {
 fn replace_night(mishap: Mishap, rows: Str) {
   main_host().run_function(() => match mishap {
     :deleted => io.remove_tree("tonight")
+    :emptied => for name in io.list_names("tonight") { io.remove_tree("tonight/{name}") }
     :moved => io.rename("tonight", "old")
+    :moved_out => {
+      io.make_folders("old")
+      for name in io.list_names("tonight") { io.rename("tonight/{name}", "old/{name}") }
+    }
     :relinked => {
       io.make_folders("new")
       io.remove("tonight")
@@ -63,5 +71,53 @@ test "a leaking pipe isn't called clear by the sessions of the night that was re
     expect outcome.stdout.contains("% of the way from a to b  sessions 1 and 2\n")
     expect outcome.exit_code == 0 and outcome.stdout.ends_with("Clear:\n  q\n")
     expect_own_ending(old_run, mishap)
+  })
+}
+
+type Tenths = Int where 1 <= it <= 29  // The old night's one session ends after 3 seconds.
+
+test "however and whenever a night is replaced, the new one goes as if there had been no other" (
+  mishap: Mishap,
+  tenths_in: Tenths,
+  has_same_map: Bool,
+) {
+  rows = if has_same_map { sound_town } else { leaky_town }
+  with_map(sound_town, () => {
+    plan_old_night(mishap)
+    old_run = start_command("run tonight")
+    wait(100ms * tenths_in)
+    replace_night(mishap, rows)
+    outcome = run_command("run tonight")
+    expect_own_ending(old_run, mishap)
+
+    _ = run_command("plan map.csv alone --session 2s")
+    alone = run_command("run alone")
+    expect outcome.exit_code == 0 and outcome.stdout == alone.stdout
+    expect outcome.stderr.lines().sorted() == alone.stderr.lines().sorted()
+  })
+}
+
+fn expect_new_night_untouched(mishap: Mishap) {
+  folder = if mishap is :relinked { "new" } else { "tonight" }
+  expect files_in(folder).map(((path, _)) => path) == ["{folder}/plan.json"]
+}
+
+test "whichever file a listener is about to use when its night is replaced, it spares the new one" {
+  (mishap, operation) = (each(Mishap.emptied, Mishap.relinked), each(1..=400))
+  with_map(sound_town, () => {
+    plan_old_night(mishap)
+    first = start_command("listen tonight a")
+    wait(1s)
+    second = start_command("listen tonight b")
+    wait(1ms)
+    (_, replaced) = sim.pause_at_file_operation(
+      operation,
+      1m,
+      () => [first.wait_for_exit(2m), second.wait_for_exit(2m)],
+      _ => replace_night(mishap, sound_town),
+    )
+
+    if operation == 400 { expect replaced is none }  // So no operation was left out.
+    if replaced is not none { expect_new_night_untouched(mishap) }
   })
 }

@@ -57,6 +57,12 @@ pub fn files_ending_in(suffix: Str) -> List<List<u8>> {
   })
 }
 
+pub fn files_in(folder: Str) -> List<(Text, List<u8>)> {
+  main_host().edit_disk(disk => disk.files.filter_map((path, contents) => {
+    if path.contains("{folder}/") { (Text(path), copy contents) } else { none }
+  }))
+}
+
 // Returns every session that was agreed or recorded, earliest first.
 pub fn sessions() -> List<Session> {
   // A power cut can empty or zero a session's own file, which isn't synced, but never a recording.

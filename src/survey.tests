@@ -1,9 +1,11 @@
 // Surveys of several nights, with the real main on a simulated machine.
 import server/scenarios {
-  CommandResult, check_all_or_nothing, main_host, read_file, remove_file, run_command,
-  start_command, wait, write_file,
+  CommandResult, check_all_or_nothing, read_file, remove_file, run_command, start_command, wait,
+  write_file,
 }
-import ./scene { header, expect_all_to_finish, listed_as, start_listeners, with_map, with_night }
+import ./scene {
+  header, expect_all_to_finish, files_in, listed_as, start_listeners, with_map, with_night,
+}
 
 with scenarios
 
@@ -289,12 +291,6 @@ test "listeners that start while their night is being read aren't refused" {
       expect exit_code == if planner.stderr().contains("is still listening") { 1 } else { 0 }
     })
   })
-}
-
-fn files_in(folder: Str) -> List<(Text, List<u8>)> {
-  main_host().edit_disk(disk => disk.files.filter_map((path, contents) => {
-    if path.contains("{folder}/") { (Text(path), copy contents) } else { none }
-  }))
 }
 
 test "the earlier night is left unchanged, whether or not it was run" {
