@@ -18,6 +18,7 @@
 10. Flipping a row's `from` and `to` never makes a pipe new, and never leaves it behind. A leak that
     was heard on it stays at the same spot in the ground.
 11. In a survey where no row flips, every session carries over exactly as it was heard.
+12. A session counts only in its own night, and in those that go on from it.
 
 ## Other rules
 - A session hears a leak if its strongest place has a strength of 30, or its two strongest add up to
@@ -77,7 +78,10 @@
   same night.
 - If some listeners are already running, `run` starts the others first, and gives those up to a second
   to die. One that's still there then has its second copy refused, which counts as a failure.
-- The night's folder has to be on a local disk, and its listeners run as one user.
+- The night's folder has to be on a local disk, and its listeners run as one user. It may be reached
+  through a link, but no link inside it is followed.
+- A night is known by its folder and its plan.json. Any change to that file while a command is using
+  the night, even `touch`, counts as replacing the night.
 
 ## Other rules, from one night to the next
 - Only the night just before is compared with the map. A pipe that was off the map for a night is

@@ -58,7 +58,8 @@ fn is_lingering(tonight: Night, name: Name) -> Bool {
 }
 
 fn start(edit crew: Children<Name>, tonight: Night, name: Name) {
-  command: Command = "/proc/self/exe listen {any_argument(tonight.folder)} {any_argument(name)}"
+  folder = tonight.folder.path
+  command: Command = "/proc/self/exe listen {any_argument(folder)} {any_argument(name)}"
   started = exec.start(command, exec.Start { error: :inherit })
   if not crew.add(name, started) { panic("each listener is listed once") }
 }

@@ -35,6 +35,7 @@ pub spec fn has_every_pipe(links: [Link], name: Name, plan: Plan) -> Bool {
 
 // Returns the pipes that end at this listener.
 pub fn links_of(tonight: Night, name: Name) -> List<Link> {
+  from tonight
   claim every own in result { own.belongs_to(name, tonight.plan) and not own.is_settled }
   claim every row, pipe in tonight.plan.pipes {
     if pipe.from == name or pipe.to == name {

@@ -15,17 +15,20 @@ with Fs, Disk, FileInfo, FileControl = FakeDisk.new(), Clock = FakeClock.new()
 
 const pipe = Pipe { name: "high", from: "mill", to: "inn", days_overdue: 7 }
 
-// Its sessions last a second. Returns it with mill's view of its one pipe.
-fn new_night(length: Duration, past: Past = Past {}) -> (Night, Link) {
+// Its sessions last a second.
+fn new_night(length: Duration, past: Past = Past {}) -> Night {
   sim.set_max_delay(0ms)  // The disk takes no time, so that times are exact.
   (morning, pasts) = (Clock.now() + length, Map.of_pairs([(pipe.name, past)]))
   plan = Plan { pipes: [pipe], morning, session_length: 1s, seed: 1, pasts }
   night.create("night", plan)
-  tonight = night.open("night")
+  night.open_to_edit("night")
+}
+
+fn mills_link(tonight: Night) -> Link {
   _ = tonight.go_on_duty("mill")
-  own = links_of(tonight, "mill")[0]
+  own = copy links_of(tonight, "mill")[0]
   own.folder.create()
-  (tonight, own)
+  own
 }
 
 fn from_inn(starts: Moment) -> Invitation {
@@ -38,7 +41,8 @@ fn can_invite(edit own: Link, tonight: Night) -> Bool {
 }
 
 test "an invitation is open from a notice before its session until that starts" {
-  (tonight, own) = new_night(1h)
+  tonight = new_night(1h)
+  own = mills_link(tonight)
   (ahead, is_offered) = each((501ms, false), (500ms, true), (1ms, true), (0ms, false))
   invitation = from_inn(Clock.now() + ahead)
   _held = own.folder.invite(invitation)
@@ -47,8 +51,8 @@ test "an invitation is open from a notice before its session until that starts" 
 
 test "neither end will have a session that ends after morning" {
   (length, fits) = each((1500ms, true), (1499ms, false))
-  (tonight, link) = new_night(length)
-  var own = link
+  tonight = new_night(length)
+  var own = mills_link(tonight)
   _card = tonight.post_card("inn")
   expect can_invite(edit own, tonight) == fits
 
@@ -57,16 +61,16 @@ test "neither end will have a session that ends after morning" {
 }
 
 test "a busy neighbor is invited if it will have time to answer, and isn't long overdue" {
-  (tonight, link) = new_night(1h)
-  var own = link
+  tonight = new_night(1h)
+  var own = mills_link(tonight)
   (ends_in, is_invited) = each((438ms, false), (437ms, true), (-499ms, true), (-500ms, false))
   _card = tonight.post_card("inn", :in_session(Clock.now() + ends_in, []))
   expect can_invite(edit own, tonight) == is_invited
 }
 
 fn is_waited_for(card: Card, night_length: Duration = 1h) -> Bool {
-  (tonight, link) = new_night(night_length)
-  var own = link
+  tonight = new_night(night_length)
+  var own = mills_link(tonight)
   _card = tonight.post_card("inn", card)
   own.wish(tonight)?.worth_waiting_until is not none
 }
@@ -94,7 +98,8 @@ test "a neighbor is waited for only if a notice and a session still fit afterwar
 }
 
 test "a damaged invitation is ignored, and doesn't hide a sound one" {
-  (tonight, own) = new_night(1h)
+  tonight = new_night(1h)
+  own = mills_link(tonight)
   intact = from_inn(Clock.now() + 500ms)
   damaged = each(
     json.encode(Invitation { ..intact, row: 7 }),
@@ -103,7 +108,7 @@ test "a damaged invitation is ignored, and doesn't hide a sound one" {
     Text(json.encode(intact).first_bytes(40)),
   )
 
-  _damaged = held_file.post("night/pipes/high", "1.inn.0.invitation", damaged)
+  _damaged = held_file.post(tonight.folder.enter("pipes/high"), "1.inn.0.invitation", damaged)
   _intact = own.folder.invite(intact)
   expect own.offers(tonight.plan) == [intact]
 }
@@ -135,8 +140,8 @@ fn play(edit own: Link, events: [Event]) {
 }
 
 fn seconds_of_rest(events: [Event]) -> Int {
-  (tonight, link) = new_night(1h)
-  var own = link
+  tonight = new_night(1h)
+  var own = mills_link(tonight)
   _card = tonight.post_card("inn")
   play(edit own, events)
   for seconds in 0..10 {
@@ -164,8 +169,8 @@ test seconds_of_rest {
 }
 
 test "a resting pipe is out of reach, and is wished for only in the last session's length of that" {
-  (tonight, link) = new_night(1h)
-  var own = link
+  tonight = new_night(1h)
+  var own = mills_link(tonight)
   _card = tonight.post_card("inn", :in_session(Clock.now() + 2s, [0]))
   play(edit own, [:spoiled, :lapse])
   _ = tasks.sleep(990ms)
@@ -175,8 +180,8 @@ test "a resting pipe is out of reach, and is wished for only in the last session
 }
 
 fn demotions_after(events: [Event]) -> Int? {
-  (tonight, link) = new_night(1h)
-  var own = link
+  tonight = new_night(1h)
+  var own = mills_link(tonight)
   _card = tonight.post_card("inn")
   play(edit own, events)
   _ = tasks.sleep(1m)
@@ -193,8 +198,8 @@ test demotions_after {
 }
 
 test "a pipe that's settled is neither wished for nor offered" {
-  (tonight, link) = new_night(1h)
-  var own = link
+  tonight = new_night(1h)
+  var own = mills_link(tonight)
   _card = tonight.post_card("inn")
   play(edit own, each([Event.quiet], [:leak, :leak]))
   _held = own.folder.invite(from_inn(Clock.now() + 500ms))
@@ -207,8 +212,8 @@ fn spoiled_sessions(count: Size) -> Past {
 }
 
 test "earlier nights' setbacks neither demote a pipe nor make it rest" {
-  (tonight, link) = new_night(1h, spoiled_sessions(5))
-  var own = link
+  tonight = new_night(1h, spoiled_sessions(5))
+  var own = mills_link(tonight)
   _card = tonight.post_card("inn")
   expect can_invite(edit own, tonight) and own.wish(tonight)?.invitation.demotions == 0
 
@@ -221,8 +226,8 @@ test "earlier nights' setbacks neither demote a pipe nor make it rest" {
 }
 
 test "a pipe's numbers go on from its highest, even if it has forgotten that session" {
-  (tonight, link) = new_night(1h, each(spoiled_sessions(5), Past { highest_number: 5 }))
-  var own = link
+  tonight = new_night(1h, each(spoiled_sessions(5), Past { highest_number: 5 }))
+  var own = mills_link(tonight)
   expect own.wish(tonight)?.invitation.session.number == 6
 }
 
@@ -230,8 +235,8 @@ test "a leak that was heard on an earlier night is suspicious from the start" {
   attempts: List<Attempt> = [
     Attempt { number: 1, finding: :leak(Leak { place: 40, strength: 70 }) },
   ]
-  (tonight, link) = new_night(1h, Past { attempts, highest_number: 1, last_heard: 1 })
-  var own = link
+  tonight = new_night(1h, Past { attempts, highest_number: 1, last_heard: 1 })
+  var own = mills_link(tonight)
   expect own.wish(tonight)?.invitation.is_suspicious == true
   play(edit own, [:leak])
   expect own.wish(tonight) is none and own.is_settled

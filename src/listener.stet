@@ -18,7 +18,7 @@ import ./sound
 import ./town { Name }
 
 type Listener {
-  tonight: Night,
+  tonight: read Night,
   name: Name,
   links: List<Link>,
   diary: Diary,
@@ -35,7 +35,7 @@ NotOnMap is Shown {
 }
 
 // Returns when all of the listener's pipes are settled, or no more sessions fit before morning.
-pub fn run(take tonight: Night, name: Name) {
+pub fn run(tonight: Night, name: Name) {
   // It invites or accepts only for a session that it has just found room for in its diary.
   claim before PipeFolder.invite(_, invitation) {
     last Diary.book(_, session) returned true and session == invitation.session
@@ -61,8 +61,8 @@ pub fn run(take tonight: Night, name: Name) {
   claim Diary.new.calls.size <= 1
 
   // Its diary and its microphone both take a session to be as long as the plan says.
-  claim before Diary.new(length) { length == old tonight.plan.session_length }
-  claim before microphone.listen_through(_, length) { length == old tonight.plan.session_length }
+  claim before Diary.new(length) { length == tonight.plan.session_length }
+  claim before microphone.listen_through(_, length) { length == tonight.plan.session_length }
 
   // It saves a recording only of a session that it listened to from start to end.
   claim before PipeFolder.save(_, recording) {
@@ -89,15 +89,13 @@ pub fn run(take tonight: Night, name: Name) {
 
   // It posts its card only once it's on duty and has sat out any earlier run. It promises nothing
   // until then, so a run that promised anything has left a card for the next one to find.
-  claim before Night.post_card(_, posted, _) {
-    posted == name and has_sat_out(old tonight.plan, name)
-  }
+  claim before Night.post_card(_, posted, _) { posted == name and has_sat_out(tonight.plan, name) }
 
   // Its card says that it's in a session only for one that was agreed, and gives that session's
   // end.
   claim before Night.post_card(_, _, card) {
     if card is :in_session(until, _) {
-      length = old tonight.plan.session_length
+      length = tonight.plan.session_length
       (last PipeFolder.withdraw(_, sent) returned false and until == sent.session.starts + length)
         or (last PipeFolder.accept(_, offer) returned true
           and until == offer.session.starts + length)
@@ -108,12 +106,11 @@ pub fn run(take tonight: Night, name: Name) {
   claim before Diary.book(_, _) { Night.post_card returned _ }
 
   // No session that it promises ends after morning, or after the sit-out of a later run would.
-  claim before Diary.book(_, session) { link.is_timely(session, old tonight.plan) }
+  claim before Diary.book(_, session) { link.is_timely(session, tonight.plan) }
 
   // Each invitation is from its own end of one of its pipes, and goes into that pipe's folder.
   claim before PipeFolder.invite(folder, sent) {
-    invitations.is_sent_by(sent, name, old tonight.plan.pipes)
-      and folder.pipe.name == sent.session.pipe
+    invitations.is_sent_by(sent, name, tonight.plan.pipes) and folder.pipe.name == sent.session.pipe
   }
 
   claim before PipeFolder.accept(folder, offer) { folder.pipe.name == offer.session.pipe }

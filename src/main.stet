@@ -66,7 +66,7 @@ fn set_up(folder: Path, plan: Plan) {
 }
 
 fn open_earlier(folder: Path) -> Night {
-  earlier = night.open(folder) catch e {
+  earlier = night.open_to_read(folder) catch e {
     fail error.other("can't go on from {folder.display()}: {e}")
   }
 
@@ -88,7 +88,7 @@ fn plan_next_night(map: Pipes, folder: Path, earlier: Night, options: PlanOption
   // night.
   claim before night.create(_, plan) {
     (last read_histories(source) returned before
-        and source.folder.display() == earlier.folder.display())
+        and source.folder.path.display() == earlier.folder.path.display())
       and (last survey.go_on(map, before, _) returned histories)
       and plan.pipes.size == histories.size
       and every at, history in histories {
@@ -99,8 +99,8 @@ fn plan_next_night(map: Pipes, folder: Path, earlier: Night, options: PlanOption
   // Apart from creating the new night, it only reads.
   claim never uses files except [files.read, night.create]
 
-  if io.is_within(folder, earlier.folder) {
-    fail error.other("the new night's folder has to be outside {earlier.folder.display()}")
+  if io.is_within(folder, earlier.folder.path) {
+    fail error.other("the new night's folder has to be outside {earlier.folder.path.display()}")
   }
 
   unknown = options.mended.filter(name => not map.any(pipe => pipe.name == name))
@@ -108,8 +108,9 @@ fn plan_next_night(map: Pipes, folder: Path, earlier: Night, options: PlanOption
     fail error.other("mended, but not on the map: {unknown.join(", ")}")
   }
 
-  night_number = earlier.plan.night_number.checked_add(1)
-    else fail error.other("{earlier.folder.display()} is damaged: no night can have its number")
+  night_number = earlier.plan.night_number.checked_add(1) else fail error.other(
+    "{earlier.folder.path.display()} is damaged: no night can have its number"
+  )
   forgetting = Forgetting { keep: options.keep else usual_keep, mended: Set.of(options.mended) }
   before = read_histories(earlier)
   histories = survey.go_on(map, before, forgetting)
@@ -169,9 +170,9 @@ fn run_night(tonight: Night) {
 fn perform(command: Command) {
   match command {
     :plan(map, folder, options) => plan_night(map.path(), folder.path(), options)
-    :run(folder) => run_night(night.open(folder.path()))
-    :listen(folder, name) => listener.run(night.open(folder.path()), name)
-    :report(folder) => print_report(night.open(folder.path()))
+    :run(folder) => run_night(night.open_to_read(folder.path()))
+    :listen(folder, name) => listener.run(night.open_to_edit(folder.path()), name)
+    :report(folder) => print_report(night.open_to_read(folder.path()))
   }
 }
 

@@ -12,11 +12,12 @@ import tasks
 import ./card { Card }
 import ./held_file { HeldFile }
 import ./invitations { Invitation }
+import ./night_folder { NightFolder }
 import ./pipe_folder { PipeFolder }
 import ./plan { Plan }
 import ./town { Name, Pipe }
 
-pub type Night { pub readonly folder: Path, pub readonly plan: Plan }
+pub type Night { pub readonly folder: NightFolder, pub readonly plan: Plan }
 
 pub data NotEmpty { folder: Text }
 
@@ -33,23 +34,29 @@ pub fn create(folder: Path, plan: Plan) {
     fail NotEmpty { folder: folder.display() }
   }
 
-  io.save_new("{folder}/plan.json", json.encode(plan)) catch io.Error { reason: :exists, .. } {
+  path = night_folder.plan_path(folder)
+  io.save_new(path, json.encode(plan)) catch io.Error { reason: :exists, .. } {
     fail NotEmpty { folder: folder.display() }
   }
 }
 
-pub fn open(folder: Path) -> Night {
-  path: Path = "{folder}/plan.json"
-  contents = io.read(path)
+pub fn open_to_read(folder: Path) -> Night { load(night_folder.open_to_read(folder)) }
+
+pub fn open_to_edit(folder: Path) -> Night { load(night_folder.open_to_edit(folder)) }
+
+fn load(take folder: NightFolder) -> Night {
+  contents = folder.read_plan()
   plan = json.decode_saved<Plan>(contents) catch e {
-    fail error.other("{path.display()} is damaged: {e}")
+    fail error.other("{night_folder.plan_path(folder.path).display()} is damaged: {e}")
   }
 
   Night { folder, plan }
 }
 
 pub fn Night.folder_of(self, pipe: Pipe) -> PipeFolder {
-  PipeFolder.new("{@folder}/pipes/{pipe.name}", pipe, @plan.past_of(pipe.name))
+  from self
+
+  PipeFolder.new(@folder, pipe, @plan.past_of(pipe.name))
 }
 
 pub data AlreadyListening { name: Name }
@@ -58,33 +65,39 @@ AlreadyListening is Shown {
   fn text(self) -> LogLine { "another process is already listening as {@name}" }
 }
 
-pub fn Night.go_on_duty(self, name: Name) -> io.Lock {
+pub fn Night.go_on_duty(self, name: Name) -> io.File {
   // Recordings are only durable if pipes/ is, and whoever made it may have died before syncing it.
-  io.make_folders("{@folder}/pipes")
-  io.make_folders("{@folder}/listeners", durable: false)
+  @folder.make("pipes")
+  @folder.make("listeners", durable: false)
+  lock_file = @listeners().open_to_write(lock_name(name), mode: 0o600, durable: false)
   loop {
-    return io.lock(@lock_path(name), 0s) catch io.Error { reason: :busy, .. } {
+    lock_file.lock(0s) catch io.Error { reason: :busy, .. } {
       // `is_on_duty` takes the lock for a moment too, so a busy lock needn't mean another copy.
       if @is_on_duty(name) { fail AlreadyListening { name } }
       _ = tasks.sleep(@plan.poll_interval())
       continue
     }
+
+    return lock_file
   }
 }
 
 // Its card wouldn't tell, since a restarted listener holds none while it sits out.
-pub fn Night.is_on_duty(self, name: Name) -> Bool { held_file.is_held(@lock_path(name)) }
+pub fn Night.is_on_duty(self, name: Name) -> Bool {
+  listeners = @listeners() catch io.Error { reason: :missing, .. } { return false }
+  held_file.is_held(listeners, lock_name(name))
+}
 
 pub fn Night.post_card(self, name: Name, card: Card = :free) -> HeldFile {
-  held_file.post("{@folder}/listeners", "{name}.free", json.encode(card))
+  held_file.post(@listeners(), card_name(name), json.encode(card))
 }
 
 // A card stays after its listener has gone, though nobody holds it then.
-pub fn Night.has_card(self, name: Name) -> Bool { io.exists(@card_path(name)) }
+pub fn Night.has_card(self, name: Name) -> Bool { @listeners().exists(card_name(name)) }
 
 // Returns none if the listener can't be counted on for a session that starts a notice from now.
 pub fn Night.read_card(self, name: Name, starts: Moment) -> Card? {
-  message = try held_file.read(@card_path(name))
+  message = try held_file.read(@listeners(), card_name(name))
   card = json.decode<Card>(message) catch _ { return none }
   if card.is_current(starts, @plan) { card } else { none }
 }
@@ -94,6 +107,8 @@ pub fn Night.is_free_for(self, name: Name, invitation: Invitation) -> Bool {
   @read_card(name, starts) is some(card) and card.is_free_for(invitation.row, starts, @plan)
 }
 
-fn Night.lock_path(self, name: Name) -> Path { "{@folder}/listeners/{name}.lock" }
+fn Night.listeners(self) -> io.Folder { @folder.enter("listeners") }
 
-fn Night.card_path(self, name: Name) -> Path { "{@folder}/listeners/{name}.free" }
+fn lock_name(name: Name) -> Text { "{name}.lock" }
+
+fn card_name(name: Name) -> Text { "{name}.free" }

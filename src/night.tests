@@ -6,7 +6,7 @@ with Fs, Disk, FileInfo, FileControl = FakeDisk.new(), Clock = FakeClock.new()
 fn new_night() -> Night {
   pipe = Pipe { name: "high", from: "mill", to: "inn", days_overdue: 0 }
   create("night", Plan { pipes: [pipe], morning: Clock.now() + 1h, session_length: 1s, seed: 1 })
-  open("night")
+  open_to_edit("night")
 }
 
 test "a listener is on duty for as long as it holds its lock" {

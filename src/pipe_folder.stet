@@ -11,11 +11,12 @@ import json
 import ./evidence { Attempt, Recording, Session }
 import ./held_file { HeldFile }
 import ./invitations { Invitation }
+import ./night_folder { NightFolder }
 import ./past { Past }
 import ./town { End, Pipe }
 
 pub type PipeFolder {
-  path: Path,
+  night: read NightFolder,
   pub readonly pipe: Pipe,
   pub readonly past: Past,
   // The sessions that have both of their recordings, which never change again.
@@ -23,14 +24,19 @@ pub type PipeFolder {
 }
   claim every number, attempt in @judged { attempt.number == number }
 
-pub fn PipeFolder.new(path: Path, pipe: Pipe, past: Past = Past {}) -> PipeFolder {
-  PipeFolder { path, pipe, past }
+pub fn PipeFolder.new(night: NightFolder, pipe: Pipe, past: Past = Past {}) -> PipeFolder {
+  from night
+
+  PipeFolder { night, pipe, past }
 }
 
-pub fn PipeFolder.create(self) { io.make_folders(@path) }
+pub fn PipeFolder.create(self) { @night.enter("pipes").make_folders(@pipe.name) }
+
+// It isn't kept open, since a listener may have more pipes than a process may have open files.
+fn PipeFolder.open(self) -> io.Folder { @night.enter("pipes/{@pipe.name}") }
 
 pub fn PipeFolder.invite(self, invitation: Invitation) -> HeldFile {
-  held_file.post(@path, @invitation_name(invitation), json.encode(invitation))
+  held_file.post(@open(), @invitation_name(invitation), json.encode(invitation))
 }
 
 // Returns the invitations that this end has out, and clears away any that it left when it died.
@@ -40,9 +46,10 @@ pub fn PipeFolder.invitations_from(self, host: End) -> List<Invitation> {
   for name in @list() {
     [_, sender, _, "invitation"] = name.split('.').list() else continue
     if sender != @pipe.listener_at(host) { continue }
-    match held_file.read("{@path}/{name}") {
+    folder = @open()
+    match held_file.read(folder, name) {
       some(message) => found.push(json.decode<Invitation>(message) catch _ { continue })
-      none => io.remove("{@path}/{name}", durable: false)
+      none => folder.remove(name, durable: false)
     }
   }
 
@@ -54,14 +61,14 @@ pub fn PipeFolder.accept(self, invitation: Invitation) -> Bool {
   // It never reports a refusal for a failure that may have left the invitation accepted.
   claim if succeeds {
     if result {
-      io.rename_new returned _
+      io.Folder.rename_new returned _
     } else {
-      io.rename_new failed io.Error { reason: :missing | :exists, .. }
+      io.Folder.rename_new failed io.Error { reason: :missing | :exists, .. }
     }
   }
 
-  (from, to) = (@invitation_path(invitation), @session_path(invitation))
-  io.rename_new(from, to, durable: false) catch io.Error { reason: :missing | :exists, .. } {
+  (folder, from, to) = (@open(), @invitation_name(invitation), session_name(invitation))
+  folder.rename_new(from, to, durable: false) catch io.Error { reason: :missing | :exists, .. } {
     return false
   }
 
@@ -71,17 +78,17 @@ pub fn PipeFolder.accept(self, invitation: Invitation) -> Bool {
 // Returns false if the invitation was accepted first. The host is then in that session.
 pub fn PipeFolder.withdraw(self, invitation: Invitation) -> Bool {
   // It looks only once it's too late for the guest to accept.
-  claim before PipeFolder.is_accepted(_, _) { io.remove returned _ }
+  claim before PipeFolder.is_accepted(_, _) { io.Folder.remove returned _ }
   claim if succeeds {
     last PipeFolder.is_accepted(_, invitation) returned accepted and result == not accepted
   }
 
-  io.remove(@invitation_path(invitation), durable: false)
+  @open().remove(@invitation_name(invitation), durable: false)
   not @is_accepted(invitation)
 }
 
 pub fn PipeFolder.is_accepted(self, invitation: Invitation) -> Bool {
-  agreed = io.read(@session_path(invitation)) catch io.Error { reason: :missing, .. } {
+  agreed = @open().read(session_name(invitation)) catch io.Error { reason: :missing, .. } {
     return false
   }
 
@@ -91,7 +98,7 @@ pub fn PipeFolder.is_accepted(self, invitation: Invitation) -> Bool {
 // A power cut can empty a session's file, but it also ends that session.
 pub fn PipeFolder.agreed_sessions(self) -> List<Session> {
   @list().filter(name => name.ends_with(".session")).filter_map(name => {
-    contents = io.read("{@path}/{name}")
+    contents = @open().read(name)
     json.decode<Invitation>(contents).session catch _ { none }
   })
 }
@@ -103,23 +110,16 @@ fn PipeFolder.invitation_name(self, invitation: Invitation) -> Text {
   "{session.number}.{host}.{session.starts.ms()}.invitation"
 }
 
-fn PipeFolder.invitation_path(self, invitation: Invitation) -> Path {
-  "{@path}/{@invitation_name(invitation)}"
-}
-
-fn PipeFolder.session_path(self, invitation: Invitation) -> Path {
-  name = "{invitation.session.number}.session"
-  "{@path}/{name}"
-}
+fn session_name(invitation: Invitation) -> Text { "{invitation.session.number}.session" }
 
 // The recording appears whole or not at all, and then outlasts a power cut.
 pub fn PipeFolder.save(self, recording: Recording) {
   name = @recording_name(recording.session.number, recording.end)
-  io.save("{@path}/{name}", json.encode(recording))
+  @open().save(name, json.encode(recording))
 }
 
 // A listener that died in `save` may have left a recording that can be read, but isn't durable.
-pub fn PipeFolder.sync(self) { io.sync(@path) }
+pub fn PipeFolder.sync(self) { @open().sync() }
 
 // Returns the sessions that carried over, and then every one that has begun tonight, in order.
 pub fn PipeFolder.attempts(edit self) -> List<Attempt> {
@@ -169,7 +169,7 @@ pub fn PipeFolder.attempts(edit self) -> List<Attempt> {
 
 // The folder is missing until one of its listeners has started.
 fn PipeFolder.list(self) -> List<Text> {
-  io.list_names(@path) catch io.Error { reason: :missing, .. } { [] }
+  @open().list_names() catch io.Error { reason: :missing, .. } { [] }
 }
 
 fn session_number_in(name: Str) -> Int? {
@@ -199,10 +199,11 @@ fn PipeFolder.judge(edit self, number: Int) -> Attempt {
   }
 
   if @judged.get(number) is some(known) { return known }
-  (from, to) = (@read_recording(number, :from), @read_recording(number, :to))
+  folder = @open()
+  (from, to) = (@read_recording(folder, number, :from), @read_recording(folder, number, :to))
   attempt = evidence.judge(@pipe.name, number, from, to)
   if attempt.finding is none and from is not none and to is not none {
-    Log.line("a recording in {@path.display()} is damaged, so session {number} doesn't count")
+    Log.line("a recording in {folder.name} is damaged, so session {number} doesn't count")
   }
 
   @judged[number] = attempt
@@ -210,11 +211,11 @@ fn PipeFolder.judge(edit self, number: Int) -> Attempt {
 }
 
 // A damaged recording costs one session, which is then repeated, and not the whole night.
-fn PipeFolder.read_recording(self, number: Int, end: End) -> Recording? {
-  path: Path = "{@path}/{@recording_name(number, end)}"
-  contents = io.read(path)
+fn PipeFolder.read_recording(self, folder: io.Folder, number: Int, end: End) -> Recording? {
+  name = @recording_name(number, end)
+  contents = folder.read(name)
   json.decode_saved<Recording>(contents) catch e {
-    Log.line("{path.display()} is damaged, so its session doesn't count: {e}")
+    Log.line("{folder.name_of(name)} is damaged, so its session doesn't count: {e}")
     none
   }
 }

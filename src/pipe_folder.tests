@@ -1,14 +1,23 @@
 import system { FakeDisk, FakeLog }
 import tasks
 import ./evidence { Session }
+import ./night_folder
 import ./sound
 
 with Fs, Disk, FileInfo, FileControl = FakeDisk.new(), Log = FakeLog.new()
 
 const pipe = Pipe { name: "high", from: "mill", to: "inn", days_overdue: 0 }
 
-fn new_folder() -> PipeFolder {
-  folder = PipeFolder.new("high", pipe)
+fn new_night() -> NightFolder {
+  io.save("plan.json", "")
+  io.make_folders("pipes")
+  night_folder.open_to_edit(".")
+}
+
+fn new_folder(night: NightFolder, past: Past = Past {}) -> PipeFolder {
+  from night
+
+  folder = PipeFolder.new(night, pipe, past)
   folder.create()
   folder
 }
@@ -23,7 +32,8 @@ fn recording(end: End) -> Recording {
 }
 
 test "an invitation that was accepted can't be withdrawn" {
-  var folder = new_folder()
+  night = new_night()
+  var folder = new_folder(night)
   invitation = invitation_for(1234567us)
   _held = folder.invite(invitation)
   expect folder.invitations_from(:to) == []
@@ -35,7 +45,8 @@ test "an invitation that was accepted can't be withdrawn" {
 }
 
 test "an invitation that was withdrawn can't be accepted, even once another is out" {
-  var folder = new_folder()
+  night = new_night()
+  var folder = new_folder(night)
   _first = folder.invite(invitation_for(1s))
   expect folder.withdraw(invitation_for(1s))
   _second = folder.invite(invitation_for(2s))
@@ -44,7 +55,8 @@ test "an invitation that was withdrawn can't be accepted, even once another is o
 }
 
 test "when a guest accepts as the host withdraws, exactly one of them succeeds" {
-  folder = new_folder()
+  night = new_night()
+  folder = new_folder(night)
   invitation = invitation_for(1s)
   _held = folder.invite(invitation)
   successes = simulate(only: [], () => tasks.map_index(2, task => {
@@ -55,21 +67,24 @@ test "when a guest accepts as the host withdraws, exactly one of them succeeds" 
 }
 
 test "a session's number goes to only one invitation" {
-  folder = new_folder()
+  night = new_night()
+  folder = new_folder(night)
   _held = (folder.invite(invitation_for(1s)), folder.invite(invitation_for(2s)))
   expect folder.accept(invitation_for(1s)) and not folder.accept(invitation_for(2s))
   expect folder.withdraw(invitation_for(2s))
 }
 
 test "a dead host's invitation is cleared away" {
-  folder = new_folder()
+  night = new_night()
+  folder = new_folder(night)
   _ = folder.invite(invitation_for(1s))
   expect folder.invitations_from(:from) == []
-  expect io.list_names("high") == []
+  expect io.list_names("pipes/high") == []
 }
 
 test "a session gets its finding when the second recording arrives" {
-  var folder = new_folder()
+  night = new_night()
+  var folder = new_folder(night)
   folder.save(recording(:from))
   expect folder.attempts() == [Attempt { number: 1, finding: none }]
   folder.save(recording(:to))
@@ -77,9 +92,10 @@ test "a session gets its finding when the second recording arrives" {
 }
 
 test "a damaged recording doesn't count, and is reported once" {
-  var folder = new_folder()
+  night = new_night()
+  var folder = new_folder(night)
   folder.save(recording(:from))
-  io.save("high/1.inn.recording", json.encode(recording(:to)).first_bytes(900))
+  io.save("pipes/high/1.inn.recording", json.encode(recording(:to)).first_bytes(900))
   for _ in 0..2 {
     expect folder.attempts() == [Attempt { number: 1, finding: none }]
   }
@@ -88,9 +104,10 @@ test "a damaged recording doesn't count, and is reported once" {
 }
 
 test "a recording that was damaged into another session's is reported too" {
-  var folder = new_folder()
+  night = new_night()
+  var folder = new_folder(night)
   folder.save(recording(:from))
-  io.save("high/1.inn.recording", json.encode(recording(:to)).replace("high", "hugh"))
+  io.save("pipes/high/1.inn.recording", json.encode(recording(:to)).replace("high", "hugh"))
   expect folder.attempts() == [Attempt { number: 1, finding: none }]
   expect Log.lines.size == 1 and Log.lines[0].contains("damaged")
 }
@@ -101,29 +118,32 @@ test "a session with both recordings either counts or is reported, whichever byt
   at: EarlyByte,
   byte: u8,
 ) {
-  var folder = new_folder()
+  night = new_night()
+  var folder = new_folder(night)
   damaged_end = each(End.all)
   folder.save(recording(damaged_end.other()))
   var contents = json.encode(recording(damaged_end)).into_bytes()
   contents[at] = byte
-  io.save("high/{folder.recording_name(1, damaged_end)}", contents)
+  io.save("pipes/high/{folder.recording_name(1, damaged_end)}", contents)
   expect folder.attempts() is [attempt]
     and Log.lines.size == if attempt.finding is none { 1 } else { 0 }
 }
 
 test "a folder that can't be listed isn't taken for one with no sessions" {
-  io.save("high", "")
-  var folder = PipeFolder.new("high", pipe)
+  night = new_night()
+  io.save("pipes/high", "")
+  var folder = PipeFolder.new(night, pipe)
   expect folder.attempts() fails io.Error { reason: :not_folder, .. }
 }
 
 test "a recording that can't be read isn't remembered as damaged" {
-  var folder = new_folder()
+  night = new_night()
+  var folder = new_folder(night)
   folder.save(recording(:from))
-  io.make_folders("high/1.inn.recording")
+  io.make_folders("pipes/high/1.inn.recording")
   expect folder.attempts() fails io.Error { .. }
 
-  io.remove("high/1.inn.recording")
+  io.remove("pipes/high/1.inn.recording")
   folder.save(recording(:to))
   expect folder.attempts() == [Attempt { number: 1, finding: :quiet }]
 }
@@ -132,9 +152,9 @@ test "a file with an earlier night's number neither counts twice, nor revives a 
   quiet = Attempt { number: 1, finding: :quiet }
   past =
     each(Past { attempts: [quiet], highest_number: 1, last_heard: 1 }, Past { highest_number: 1 })
-  var folder = PipeFolder.new("high", pipe, past)
-  folder.create()
+  night = new_night()
+  var folder = new_folder(night, past)
   for end in End.all { folder.save(recording(end)) }
-  io.save("high/2.session", "")
+  io.save("pipes/high/2.session", "")
   expect folder.attempts() == past.attempts + [Attempt { number: 2, finding: none }]
 }
