@@ -121,3 +121,19 @@ test "whichever file a listener is about to use when its night is replaced, it s
     if replaced is not none { expect_new_night_untouched(mishap) }
   })
 }
+
+test "a listener that `run` starts late doesn't join the night that has taken its place" {
+  with_map(sound_town, () => {
+    plan_old_night(:relinked)
+    dying = start_command("listen tonight a")
+    wait(1s)
+    old_run = start_command("run tonight")
+    wait(100ms)
+    replace_night(:relinked, sound_town)
+    dying.signal(:kill)
+    wait(100ms)
+    expect run_command("run tonight").exit_code == 0
+    expect old_run.wait_for_exit(2m) == 1 and old_run.stderr().contains("was deleted or replaced")
+    expect old_run.stdout() == run_command("report old").stdout
+  })
+}
