@@ -4,7 +4,7 @@ import file_details
 import io
 import sim
 import server/scenarios { HostProcess, main_host, run_command, start_command, wait, write_file }
-import ./scene { expect_all_to_finish, files_in, header, with_map }
+import ./scene { files_in, header, with_map }
 
 with scenarios
 
@@ -97,9 +97,8 @@ test "however and whenever a night is replaced, the new one goes as if there had
   })
 }
 
-fn expect_new_night_untouched(mishap: Mishap) {
-  folder = if mishap is :relinked { "new" } else { "tonight" }
-  expect files_in(folder).map(((path, _)) => path) == ["{folder}/plan.json"]
+fn is_untouched(folder: Str) -> Bool {
+  files_in(folder).map(((path, _)) => path) == ["{folder}/plan.json"]
 }
 
 test "whichever file a listener is about to use when its night is replaced, it spares the new one" {
@@ -118,7 +117,9 @@ test "whichever file a listener is about to use when its night is replaced, it s
     )
 
     if operation == 400 { expect replaced is none }  // So no operation was left out.
-    if replaced is not none { expect_new_night_untouched(mishap) }
+    if replaced is not none {
+      expect is_untouched(if mishap is :relinked { "new" } else { "tonight" })
+    }
   })
 }
 
@@ -135,5 +136,23 @@ test "a listener that `run` starts late doesn't join the night that has taken it
     expect run_command("run tonight").exit_code == 0
     expect old_run.wait_for_exit(2m) == 1 and old_run.stderr().contains("was deleted or replaced")
     expect old_run.stdout() == run_command("report old").stdout
+  })
+}
+
+test "wherever `run` is when its night is replaced, it and all its listeners keep to one night" {
+  operation = each(1..=80)
+  with_map(sound_town, () => {
+    plan_old_night(:relinked)
+    (outcome, _) = sim.pause_at_file_operation(
+      operation,
+      1m,
+      () => run_command("run tonight"),
+      _ => replace_night(:relinked, leaky_town),
+    )
+
+    // It's the new night's run if it hadn't yet opened the old one.
+    (own, other) = if outcome.stdout.contains("  q") { ("new", "old") } else { ("old", "new") }
+    expect outcome.stdout == run_command("report {own}").stdout and is_untouched(other)
+    if operation == 80 { expect own == "old" and outcome.exit_code == 0 }  // They had all started.
   })
 }
