@@ -82,6 +82,8 @@
   through a link, but no link inside it is followed.
 - A night is known by its folder and its plan.json. Any change to that file while a command is using
   the night, even `touch`, counts as replacing the night.
+- `run` tells its listeners which night it opened, by the variable `PAIRS_NIGHT_ID`. One that finds
+  another night at the path stops, even if the first night has only moved.
 
 ## Other rules, from one night to the next
 - Only the night just before is compared with the map. A pipe that was off the map for a night is

@@ -3,6 +3,7 @@ import children { Children }
 import exec { any_argument }
 import tasks
 import ./night { Night }
+import ./night_folder { Replaced }
 import ./town { Name }
 
 // How long after morning a listener may take to save its last recording, before it's killed.
@@ -14,6 +15,9 @@ const clock_check_interval = 1s
 // The listeners of a `run` that was just killed keep their locks for a moment, and whoever starts
 // it again can't wait for them, since they aren't its children.
 const time_to_die = 1s
+
+// Tells each listener which night it was started for, since the path may lead to another by then.
+const night_variable = "PAIRS_NIGHT_ID"
 
 // Waits for them all, and returns whether each ended as it should. They die with this process.
 pub fn run(tonight: Night) -> Bool {
@@ -60,8 +64,19 @@ fn is_lingering(tonight: Night, name: Name) -> Bool {
 fn start(edit crew: Children<Name>, tonight: Night, name: Name) {
   folder = tonight.folder.path
   command: Command = "/proc/self/exe listen {any_argument(folder)} {any_argument(name)}"
-  started = exec.start(command, exec.Start { error: :inherit })
+  own_night = exec.any_env(night_variable, tonight.folder.id)
+  started = exec.start(command, exec.Start { error: :inherit, settings: [own_night] })
   if not crew.add(name, started) { panic("each listener is listed once") }
+}
+
+// Opens a listener's night. If `run` started the listener, that has to be the night that `run` has.
+pub fn open_own_night(folder: Path) -> Night {
+  tonight = night.open_to_edit(folder)
+  if Env.get(night_variable) is some(id) and id != tonight.folder.id {
+    fail Replaced { folder: folder.display() }
+  }
+
+  tonight
 }
 
 fn trouble(status: exec.ExitStatus) -> LogLine? {

@@ -171,7 +171,7 @@ fn perform(command: Command) {
   match command {
     :plan(map, folder, options) => plan_night(map.path(), folder.path(), options)
     :run(folder) => run_night(night.open_to_read(folder.path()))
-    :listen(folder, name) => listener.run(night.open_to_edit(folder.path()), name)
+    :listen(folder, name) => listener.run(crew.open_own_night(folder.path()), name)
     :report(folder) => print_report(night.open_to_read(folder.path()))
   }
 }

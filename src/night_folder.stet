@@ -2,12 +2,14 @@
 //
 // That isn't enough if the folder is emptied and another night is planned in it. So a night is also
 // known by its plan's file, which is held open too, so that no other file can get its inode.
+import file_details
 import io
 
 const plan_name = "plan.json"
 
 pub type NightFolder {
   pub readonly path: Path,  // Where it was when it was opened.
+  pub readonly id: Text,    // No other night has this one, for as long as this is open.
   top: io.Folder,
   plan_file: io.File,
   plan_stat: io.Stat,
@@ -34,7 +36,9 @@ pub fn plan_path(folder: Path) -> Path { "{folder}/{plan_name}" }
 fn hold(path: Path, take top: io.Folder) -> NightFolder {
   plan_file = top.open(plan_name)
   plan_stat = plan_file.stat()
-  NightFolder { path, top, plan_file, plan_stat }
+  folder_stat = file_details.metadata_of(top)
+  id = "{plan_stat.device}:{folder_stat.inode}:{plan_stat.inode}"
+  NightFolder { path, id, top, plan_file, plan_stat }
 }
 
 pub fn NightFolder.read_plan(self) -> List<u8> { @plan_file.read_all() }
