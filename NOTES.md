@@ -1,7 +1,8 @@
 # Notes
 
 ## Rules that must always hold
-1. A listener is never in two sessions at once.
+1. A listener is never in two sessions of one night at once, even if its files are removed while it
+   runs.
 2. A circle of invitations never leaves everyone waiting, and nor does standing idle.
 3. A result counts only when both ends were there for the same session, within README.md's limits.
 4. A pipe is called suspect only after two separate sessions agree.

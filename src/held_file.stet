@@ -22,6 +22,10 @@ pub fn post(folder: io.Folder, name: Str, message: [u8]) -> HeldFile {
   HeldFile { file }
 }
 
+pub fn HeldFile.is_at(self, folder: io.Folder, name: Str) -> Bool {
+  folder.stat(name) is some(found) and found.is_same_file(@file.stat())
+}
+
 // Returns the message, or none if nobody holds the file. It never waits.
 pub fn read(folder: io.Folder, name: Str) -> List<u8>? {
   file = try open_if_held(folder, name)

@@ -142,7 +142,10 @@ pub fn run(tonight: Night, name: Name) {
 
   card_file = tonight.post_card(name)
   var listener = Listener { tonight, name, links, diary, card_file }
-  while listener.has_work() { listener.take_turn() }
+  while listener.has_work() {
+    tonight.check_card(name, listener.card_file)
+    listener.take_turn()
+  }
 }
 
 // Either no earlier run left a card, or this one has slept for a notice and a session.

@@ -1,6 +1,7 @@
 // The folder of one night, which is all that its listeners share.
 //
 //     plan.json              the map, the settings and what carries over from earlier nights
+//                            (each running listener also locks one byte of it)
 //     listeners/NAME.lock    locked while that listener runs, to keep out a second copy of it
 //     listeners/NAME.free    its card, which says whether it's free (see card.stet)
 //     pipes/NAME/            a pipe's invitations and sessions (see pipe_folder.stet)
@@ -12,7 +13,7 @@ import tasks
 import ./card { Card }
 import ./held_file { HeldFile }
 import ./invitations { Invitation }
-import ./night_folder { NightFolder }
+import ./night_folder { Mark, NightFolder }
 import ./pipe_folder { PipeFolder }
 import ./plan { Plan }
 import ./town { Name, Pipe }
@@ -65,7 +66,12 @@ AlreadyListening is Shown {
   fn text(self) -> LogLine { "another process is already listening as {@name}" }
 }
 
-pub fn Night.go_on_duty(self, name: Name) -> io.File {
+// Either half keeps out a second copy of the listener: the mark if the lock file is removed, and
+// the lock file if plan.json is replaced by a copy. The lock file also decides which of two copies
+// that start together stays.
+pub type Duty { lock_file: io.File, mark: Mark }
+
+pub fn Night.go_on_duty(self, name: Name) -> Duty {
   // Recordings are only durable if pipes/ is, and whoever made it may have died before syncing it.
   @folder.make("pipes")
   @folder.make("listeners", durable: false)
@@ -78,12 +84,14 @@ pub fn Night.go_on_duty(self, name: Name) -> io.File {
       continue
     }
 
-    return lock_file
+    mark = @folder.mark(name) else fail AlreadyListening { name }
+    return Duty { lock_file, mark }
   }
 }
 
 // Its card wouldn't tell, since a restarted listener holds none while it sits out.
 pub fn Night.is_on_duty(self, name: Name) -> Bool {
+  if @folder.is_marked(name) { return true }
   listeners = @listeners() catch io.Error { reason: :missing, .. } { return false }
   held_file.is_held(listeners, lock_name(name))
 }
@@ -94,6 +102,17 @@ pub fn Night.post_card(self, name: Name, card: Card = :free) -> HeldFile {
 
 // A card stays after its listener has gone, though nobody holds it then.
 pub fn Night.has_card(self, name: Name) -> Bool { @listeners().exists(card_name(name)) }
+
+// Neighbors can't see a listener whose card is gone. It doesn't post another, which could get in
+// the way of whoever is deleting the night.
+pub fn Night.check_card(self, name: Name, card_file: HeldFile) {
+  listeners = @listeners()
+  if not card_file.is_at(listeners, card_name(name)) {
+    fail error.other(
+      "{listeners.name_of(card_name(name))} was deleted or replaced, so {name} stops"
+    )
+  }
+}
 
 // Returns none if the listener can't be counted on for a session that starts a notice from now.
 pub fn Night.read_card(self, name: Name, starts: Moment) -> Card? {

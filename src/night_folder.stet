@@ -4,6 +4,7 @@
 // known by its plan's file, which is held open too, so that no other file can get its inode.
 import file_details
 import io
+import xxh
 
 const plan_name = "plan.json"
 
@@ -65,6 +66,36 @@ pub fn NightFolder.enter(self, name: Str) -> io.Folder {
 pub fn NightFolder.make(self, name: Str, durable: Bool = true) {
   @confirm()
   @top.make_folders(name, durable: durable)
+}
+
+// A lock on one byte of the plan's file. Unlike a lock file, that can't be removed without ending
+// the night. Dropping this releases it.
+pub type Mark { file: io.File }
+
+// Returns none if anyone else has a mark with this name. It never waits.
+pub fn NightFolder.mark(self, name: Str) -> Mark? {
+  (file, at) = (@top.open(plan_name), @byte_for(name))
+  @confirm()
+
+  // A file that's only read can't be locked exclusively. But each taker locks before it looks, so
+  // of two that race, at least one sees the other.
+  if Disk.lock(file.handle, at, 1, :shared) is :failed(reason) { fail file.error(reason) }
+  if is_locked_by_another(file, at) { none } else { Mark { file } }
+}
+
+pub fn NightFolder.is_marked(self, name: Str) -> Bool {
+  is_locked_by_another(@plan_file, @byte_for(name))
+}
+
+// A lock may be past the file's end. The id keeps apart copies of a night that share hard links.
+fn NightFolder.byte_for(self, name: Str) -> Int { Int(xxh.xxh64("{@id} {name}") >> 2) }
+
+fn is_locked_by_another(file: io.File, at: Int) -> Bool {
+  match Disk.is_locked(file.handle, at, 1) {
+    :locked => true
+    :unlocked => false
+    :failed(reason) => fail file.error(reason)
+  }
 }
 
 fn NightFolder.confirm(self) {
