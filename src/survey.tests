@@ -4,7 +4,8 @@ import server/scenarios {
   write_file,
 }
 import ./scene {
-  header, expect_all_to_finish, files_in, listed_as, start_listeners, with_map, with_night,
+  header, expect_all_to_finish, files_in, listed_as, sessions, start_listeners, with_map,
+  with_night,
 }
 
 with scenarios
@@ -271,14 +272,24 @@ test "nothing is planned while a listener runs before morning, even frozen or si
   })
 }
 
-test "a listener that's still there after morning doesn't hold up the next night" {
-  with_night("ab,a,b,0,,,0,0", 1m, () => {
-    listener = start_listeners(["b"])[0]
-    wait(1s)
-    listener.signal(:stop)
-    wait(1m)
-    _ = succeed("plan map.csv next --after night")
-    listener.signal(:kill)
+test "a session that a frozen listener saves after morning isn't lost" {
+  with_map("ab,a,b,0,40,5,0,0", () => {
+    _ = succeed("plan map.csv night --night 6500ms --session 2s")
+    morning = Clock.now() + 6500ms
+    listeners = start_listeners(["a", "b"])
+    wait(5s)
+    wait(sessions()[1].starts + 1850ms - Clock.now())
+    listeners[1].signal(:stop)
+    wait(morning + 100ms - Clock.now())
+    expect run_command("plan map.csv next --after night") == CommandResult {
+      exit_code: 1,
+      stderr: "pairs: can't go on from night: b is still listening\n",
+    }
+
+    expect read_file("next/plan.json") is none
+    listeners[1].signal(:cont)
+    expect_all_to_finish(listeners)
+    expect succeed("plan map.csv next --after night").contains("Night 2: 1 suspect,")
   })
 }
 
