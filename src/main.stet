@@ -96,6 +96,12 @@ fn plan_next_night(map: Pipes, folder: Path, earlier: Night, options: PlanOption
       }
   }
 
+  // It found none of the earlier night's listeners running, before it read that night or afterward.
+  claim before read_histories(_) { found_none_running(earlier) }
+  claim before night.create(_, _) {
+    after read_histories returned _ { found_none_running(earlier) }
+  }
+
   // Apart from creating the new night, it only reads.
   claim never uses files except [files.read, night.create]
 
@@ -119,6 +125,16 @@ fn plan_next_night(map: Pipes, folder: Path, earlier: Night, options: PlanOption
   set_up(folder, Plan { ..first_plan(pipes, options), night_number, pasts })
   Console.print("Night {night_number}: {report.summarize(histories)}.")
   for history in survey.leaks_left_behind(map, before) { warn_left_behind(history) }
+}
+
+spec fn found_none_running(earlier: Night) -> Bool {
+  every pipe in earlier.plan.pipes {
+    every name in [pipe.from, pipe.to] {
+      any Night.is_on_duty(asked, who) returned false {
+        asked.folder.id == earlier.folder.id and who == name
+      }
+    }
+  }
 }
 
 fn warn_left_behind(history: History) {

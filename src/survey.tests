@@ -293,6 +293,34 @@ test "a session that a frozen listener saves after morning isn't lost" {
   })
 }
 
+type Tenths = Int where 1 <= it <= 50
+
+test "whenever a listener is frozen and a night is planned, no session is left out of it" (
+  tenths_to_freeze: Tenths,
+  tenths_to_plan: Tenths,
+  is_lock_removed: Bool,
+) {
+  with_night("ab,a,b,0,40,5,0,0", 3300ms, () => {
+    listeners = start_listeners(["a", "b"])
+    wait(100ms * tenths_to_freeze)
+    listeners[1].signal(:stop)
+    if is_lock_removed { remove_file("night/listeners/b.lock") }
+    wait(100ms * tenths_to_plan)
+    is_running = listeners.any(listener => listener.exit_code() is none)
+    outcome = run_command("plan map.csv next --after night")
+    listeners[1].signal(:cont)
+    expect_all_to_finish(listeners)
+
+    // Once they have all gone, there's nothing more to carry over.
+    settled = run_command("plan map.csv later --after night")
+    if is_running {
+      expect outcome.exit_code == 1 and read_file("next/plan.json") is none
+    } else {
+      expect outcome == settled and succeed("report next") == succeed("report later")
+    }
+  })
+}
+
 test "listeners that start while their night is being read aren't refused" {
   with_night("ab,a,b,0,,,0,0", 1m, () => {
     simulate(only: [], () => {
