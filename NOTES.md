@@ -104,6 +104,7 @@
 - A suspect or unconfirmed pipe is left behind if either of its listeners has changed, too. It's
   named even if it's mended, with its ends in the earlier map's order.
 - A listener that's frozen, or sitting out after a restart, is still running. One that starts just as
-  `plan` looks at it waits for that look to end, and isn't refused.
+  `plan` looks at it waits for that look to end, and isn't refused. `plan` looks before it reads the
+  earlier night, and again afterward.
 - `plan` refuses a folder that's inside the earlier night's, since that would change the earlier
   night, and deleting it would take the new one along.

@@ -109,7 +109,7 @@ pipes count as suspect.
 
 `plan` copies what carries over, and leaves EARLIER unchanged, so you can run or delete that afterward.
 It plans nothing if EARLIER isn't a night, if a mended pipe isn't on the map, if the new folder is
-inside EARLIER, or if one of EARLIER's listeners is still running before its morning.
+inside EARLIER, or if one of EARLIER's listeners is still running or frozen, even after morning.
 
 ## How they pair off
 

@@ -66,21 +66,21 @@ fn set_up(folder: Path, plan: Plan) {
 }
 
 fn open_earlier(folder: Path) -> Night {
-  earlier = night.open_to_read(folder) catch e {
+  night.open_to_read(folder) catch e {
     fail error.other("can't go on from {folder.display()}: {e}")
   }
+}
 
-  if Clock.now() < earlier.plan.morning {
-    for name in town.listeners(earlier.plan.pipes) {
-      if earlier.is_on_duty(name) {
-        fail error.other(
-          "can't go on from {folder.display()}: it isn't morning yet, and {name} is still listening"
-        )
-      }
+// Even after morning, a listener that was frozen may have a session to save.
+fn refuse_if_running(earlier: Night) {
+  claim if succeeds { found_none_running(earlier) }
+
+  for name in town.listeners(earlier.plan.pipes) {
+    if earlier.is_on_duty(name) {
+      folder = earlier.folder.path
+      fail error.other("can't go on from {folder.display()}: {name} is still listening")
     }
   }
-
-  earlier
 }
 
 fn plan_next_night(map: Pipes, folder: Path, earlier: Night, options: PlanOptions) {
@@ -102,8 +102,8 @@ fn plan_next_night(map: Pipes, folder: Path, earlier: Night, options: PlanOption
     after read_histories returned _ { found_none_running(earlier) }
   }
 
-  // Apart from creating the new night, it only reads.
-  claim never uses files except [files.read, night.create]
+  // Apart from creating the new night, it only reads, and tries the listeners' locks.
+  claim never uses files except [files.read, io.File.lock, night.create]
 
   if io.is_within(folder, earlier.folder.path) {
     fail error.other("the new night's folder has to be outside {earlier.folder.path.display()}")
@@ -118,7 +118,9 @@ fn plan_next_night(map: Pipes, folder: Path, earlier: Night, options: PlanOption
     "{earlier.folder.path.display()} is damaged: no night can have its number"
   )
   forgetting = Forgetting { keep: options.keep else usual_keep, mended: Set.of(options.mended) }
+  refuse_if_running(earlier)
   before = read_histories(earlier)
+  refuse_if_running(earlier)  // One may have started while a large night was being read.
   histories = survey.go_on(map, before, forgetting)
   pipes = histories.map(history => history.pipe)
   pasts = Map.of(histories, history => (history.pipe.name, history.past))
@@ -128,11 +130,9 @@ fn plan_next_night(map: Pipes, folder: Path, earlier: Night, options: PlanOption
 }
 
 spec fn found_none_running(earlier: Night) -> Bool {
-  every pipe in earlier.plan.pipes {
-    every name in [pipe.from, pipe.to] {
-      any Night.is_on_duty(asked, who) returned false {
-        asked.folder.id == earlier.folder.id and who == name
-      }
+  every name in town.listeners(earlier.plan.pipes) {
+    any Night.is_on_duty(asked, who) returned false {
+      asked.folder.id == earlier.folder.id and who == name
     }
   }
 }

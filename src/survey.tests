@@ -247,7 +247,7 @@ test "each suspect or unconfirmed pipe that's left behind is named, and no other
   })
 }
 
-test "nothing is planned while a listener runs before morning, even frozen or sitting out" {
+test "nothing is planned while a listener runs, even frozen or sitting out" {
   with_night("ab,a,b,0,,,0,0", 1m, () => {
     var listener = start_listeners(["b"])[0]
     wait(1s)
@@ -263,7 +263,7 @@ test "nothing is planned while a listener runs before morning, even frozen or si
 
     expect run_command("plan map.csv next --after night") == CommandResult {
       exit_code: 1,
-      stderr: "pairs: can't go on from night: it isn't morning yet, and b is still listening\n",
+      stderr: "pairs: can't go on from night: b is still listening\n",
     }
 
     expect read_file("next/plan.json") is none

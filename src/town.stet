@@ -74,6 +74,8 @@ pub fn parse_map(text: Str) -> Pipes {
 
 // Lists each listener once, in the order in which the map first names them.
 pub fn listeners(pipes: [Pipe]) -> List<Name> {
+  claim every pipe in pipes { result.has(pipe.from) and result.has(pipe.to) }
+
   var names = Set<Name>()
   for pipe in pipes {
     for end in End.all { names.add(pipe.listener_at(end)) }
