@@ -228,6 +228,16 @@ test "--keep and --mended need --after, and --keep is 0 or more" {
   })
 }
 
+test "a second --after is a wrong command line, even with the same folder" {
+  with_map("ab,a,b,0,,,0,0", () => {
+    for folder in ["north", "south"] { _ = succeed("plan map.csv {folder}") }
+    outcome = run_command("plan map.csv night --after north --after {each("south", "north")}")
+    expect outcome.exit_code == 2 and outcome.stdout == ""
+    expect outcome.stderr.contains("--after can only be given once")
+    expect read_file("night/plan.json") is none
+  })
+}
+
 test "each suspect or unconfirmed pipe that's left behind is named, and no other" {
   leaky_pipes = "kept,g,h,0,40,5,0,0\nflipped,k,l,0,40,5,0,0\nmoved,i,j,0,40,5,0,0"
   with_map("{three_kinds}\n{leaky_pipes}", () => {
