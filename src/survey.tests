@@ -238,6 +238,33 @@ test "a second --after is a wrong command line, even with the same folder" {
   })
 }
 
+table Option   | words: Str {
+  after        | "--after north"
+  joined_after | "--after=south"
+  seed         | "--seed 2"
+  session      | "--session 2s"
+  night        | "--night 9s"
+  keep         | "--keep 1"
+  mended       | "--mended ab"
+}
+
+type Options = List<Option> where it.size <= 6
+
+test "in any order, every option but --after can be repeated" (options: Options) {
+  with_map("ab,a,b,0,,,0,0", () => {
+    for folder in ["north", "south"] { _ = succeed("plan map.csv {folder}") }
+    is_right = match options.count(option => option is :after | :joined_after) {
+      0 => not options.any(option => option is :keep | :mended)
+      1 => true
+      else => false
+    }
+
+    outcome = run_command("plan map.csv night {options.map(option => option.words).join(" ")}")
+    expect outcome.exit_code == if is_right { 0 } else { 2 }
+    expect (read_file("night/plan.json") is not none) == is_right
+  })
+}
+
 test "each suspect or unconfirmed pipe that's left behind is named, and no other" {
   leaky_pipes = "kept,g,h,0,40,5,0,0\nflipped,k,l,0,40,5,0,0\nmoved,i,j,0,40,5,0,0"
   with_map("{three_kinds}\n{leaky_pipes}", () => {
