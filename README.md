@@ -103,7 +103,7 @@ pipes count as suspect.
 
 | Option of `plan` | What it does |
 |-|-|
-| `--after EARLIER` | Goes on from the night in that folder, which may itself follow another |
+| `--after EARLIER` | Goes on from the night in that folder, which may itself follow another. It can only be given once |
 | `--keep N` (7) | A clear pipe that was last heard more than N nights ago falls due. It forgets its sessions, and is 0 days overdue unless you've just changed its figure |
 | `--mended PIPE` | That pipe forgets its sessions, whatever they showed. It can be given several times |
 

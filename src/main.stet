@@ -192,8 +192,21 @@ fn perform(command: Command) {
   }
 }
 
+// std/cli would keep just the last one, and if it were a List, the help would say that it can be
+// repeated. An option's value can't pass for it, since one that starts with a dash has to be
+// joined.
+fn is_after_repeated() -> Bool {
+  words = Env.args()
+  options = words[..(words.find_where(word => word == "--") else words.size)]
+  options.count(word => word == "--after" or word.starts_with("--after=")) > 1
+}
+
 fn main() -> u8 {
   command = cli.read<Command>("pairs") catch e { return cli.report(e) }
+  if is_after_repeated() {
+    return cli.report(cli.invalid("pairs", "--after can only be given once"))
+  }
+
   perform(command) catch e { return io.report(1, "pairs: {system.unquoted_line("{e}")}") }
   0
 }

@@ -238,6 +238,13 @@ test "a second --after is a wrong command line, even with the same folder" {
   })
 }
 
+test "a folder that's named --after isn't taken for a second one" {
+  with_map("ab,a,b,0,,,0,0", () => {
+    _ = succeed("plan map.csv north")
+    expect succeed("plan --after north -- map.csv --after").contains("Night 2")
+  })
+}
+
 table Option   | words: Str {
   after        | "--after north"
   joined_after | "--after=south"
