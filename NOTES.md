@@ -65,8 +65,12 @@
   the sessions under way. If it's set back, a listener also stays idle through any times that it has
   already spent in sessions.
 - Once a listener has found a pipe suspect or clear, a power cut doesn't undo that.
-- A recording that can't be decoded, or names the wrong session or end, is reported on standard
-  error, and its session doesn't count. There's no checksum, so a changed reading goes unnoticed.
+- A recording that can't be read or decoded, or names the wrong session or end, is reported once on
+  standard error, and its session is unfinished until that's put right. It doesn't change the exit
+  code, even if it was in the way of a listener's own recording. There's no checksum, so a changed
+  reading goes unnoticed.
+- Recordings are only read once a session has one from each end. So one that's alone isn't reported,
+  whatever is wrong with it, and doesn't stop `plan`.
 - An invitation that can't be decoded, or names the wrong pipe or end, is ignored and lapses.
 - A suspect pipe's strength and place are the averages of the two sessions that agreed. Pipes that
   tie keep the map's order.

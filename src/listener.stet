@@ -12,7 +12,7 @@ import ./invitations { Invitation }
 import ./link { Link }
 import ./microphone
 import ./night { Night }
-import ./pipe_folder { PipeFolder }
+import ./pipe_folder { Obstructed, PipeFolder }
 import ./plan { Plan }
 import ./sound
 import ./town { Name }
@@ -339,8 +339,12 @@ fn Listener.attend(edit self, invitation: Invitation, next_rows: [Size]) {
   about = "session {session.number} of {session.pipe} with {own.neighbor()}"
   if microphone.listen_through(session.starts, plan.session_length) {
     samples = sound.make_up(own.folder.pipe, own.end, plan.seed, session.number)
-    own.folder.save(Recording { session, end: own.end, samples })
-    @say("recorded {about}")
+    {
+      own.folder.save(Recording { session, end: own.end, samples })
+      @say("recorded {about}")
+    } catch Obstructed(obstacle) {
+      @say("couldn't save {about}: {obstacle.cause}")
+    }
   } else {
     @say("missed part of {about}")
   }

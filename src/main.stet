@@ -7,7 +7,7 @@ import ./crew
 import ./evidence
 import ./listener
 import ./night { Night }
-import ./pipe_folder { PipeFolder }
+import ./pipe_folder { IfUnreadable, PipeFolder }
 import ./plan { Plan, SessionLength }
 import ./report { History }
 import ./survey { Forgetting, NightCount }
@@ -102,6 +102,9 @@ fn plan_next_night(map: Pipes, folder: Path, earlier: Night, options: PlanOption
     after read_histories returned _ { found_none_running(earlier) }
   }
 
+  // It could read every recording that it tried to, so no session is given up that may yet count.
+  claim before night.create(_, _) { io.Folder.read never failed }
+
   // Apart from creating the new night, it only reads, and tries the listeners' locks.
   claim never uses files except [files.read, io.File.lock, night.create]
 
@@ -119,7 +122,7 @@ fn plan_next_night(map: Pipes, folder: Path, earlier: Night, options: PlanOption
   )
   forgetting = Forgetting { keep: options.keep else usual_keep, mended: Set.of(options.mended) }
   refuse_if_running(earlier)
-  before = read_histories(earlier)
+  before = read_histories(earlier, :refuse)
   refuse_if_running(earlier)  // One may have started while a large night was being read.
   histories = survey.go_on(map, before, forgetting)
   pipes = histories.map(history => history.pipe)
@@ -148,10 +151,10 @@ fn warn_left_behind(history: History) {
   io.print_error("pairs: {standing} pipe {name}, from {from} to {to}, is left behind")
 }
 
-fn read_histories(tonight: Night) -> List<History> {
+fn read_histories(tonight: Night, if_unreadable: IfUnreadable) -> List<History> {
   tonight.plan.pipes.map(pipe => {
     var folder = tonight.folder_of(pipe)
-    History { pipe, attempts: folder.attempts(), past: folder.past }
+    History { pipe, attempts: folder.attempts(if_unreadable), past: folder.past }
   })
 }
 
@@ -174,7 +177,7 @@ fn print_report(tonight: Night) {
 
   claim if succeeds { io.write_stdout returned _ }
 
-  io.write_stdout(report.write(read_histories(tonight)))
+  io.write_stdout(report.write(read_histories(tonight, :skip)))
 }
 
 fn run_night(tonight: Night) {

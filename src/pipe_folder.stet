@@ -19,8 +19,10 @@ pub type PipeFolder {
   night: read NightFolder,
   pub readonly pipe: Pipe,
   pub readonly past: Past,
-  // The sessions that have both of their recordings, which never change again.
+  // The sessions that have a finding, which never changes again.
   judged: Map<Int, Attempt> = Map(),
+  // The recordings and sessions whose damage has been logged.
+  reported: Set<Text> = Set(),
 }
   claim every number, attempt in @judged { attempt.number == number }
 
@@ -112,17 +114,30 @@ fn PipeFolder.invitation_name(self, invitation: Invitation) -> Text {
 
 fn session_name(invitation: Invitation) -> Text { "{invitation.session.number}.session" }
 
+// Something that can't be replaced has the recording's name.
+pub data Obstructed { cause: io.Error }
+
 // The recording appears whole or not at all, and then outlasts a power cut.
 pub fn PipeFolder.save(self, recording: Recording) {
   name = @recording_name(recording.session.number, recording.end)
-  @open().save(name, json.encode(recording))
+  folder = @open()
+  folder.save(name, json.encode(recording)) catch e {
+    if e.reason is :is_folder | :not_file | :link | :denied and folder.exists(name) {
+      fail Obstructed { cause: e }
+    }
+
+    fail e
+  }
 }
 
 // A listener that died in `save` may have left a recording that can be read, but isn't durable.
 pub fn PipeFolder.sync(self) { @open().sync() }
 
+// What to do about a recording that can't be read: count its session as unfinished, or fail.
+pub type IfUnreadable = skip | refuse
+
 // Returns the sessions that carried over, and then every one that has begun tonight, in order.
-pub fn PipeFolder.attempts(edit self) -> List<Attempt> {
+pub fn PipeFolder.attempts(edit self, if_unreadable: IfUnreadable = :skip) -> List<Attempt> {
   // None is listed twice, or one quiet session could count as two.
   claim if succeeds {
     every at in 1..result.size { result[at - 1].number < result[at].number }
@@ -156,7 +171,7 @@ pub fn PipeFolder.attempts(edit self) -> List<Attempt> {
 
   tonights = numbers.map(number => {
     if End.all.all(end => names.has(@recording_name(number, end))) {
-      @judge(number)
+      @judge(number, if_unreadable)
     } else {
       Attempt { number, finding: none }
     }
@@ -183,12 +198,13 @@ fn PipeFolder.recording_name(self, number: Int, end: End) -> Text {
   "{number}.{@pipe.listener_at(end)}.recording"
 }
 
-fn PipeFolder.judge(edit self, number: Int) -> Attempt {
+fn PipeFolder.judge(edit self, number: Int, if_unreadable: IfUnreadable) -> Attempt {
   claim if succeeds { result.number == number }
 
-  // The first answer is from the two recordings in the folder, and later ones only repeat it.
+  // An answer is from the two recordings in the folder. Once one has a finding, later ones only
+  // repeat it.
   claim if succeeds {
-    @judged.get(number) == result and match (old @judged).get(number) {
+    (result.finding is none or @judged.get(number) == result) and match (old @judged).get(number) {
       some(known) => result == known
       none => any PipeFolder.read_recording returned from {
         any PipeFolder.read_recording returned to {
@@ -200,22 +216,44 @@ fn PipeFolder.judge(edit self, number: Int) -> Attempt {
 
   if @judged.get(number) is some(known) { return known }
   folder = @open()
-  (from, to) = (@read_recording(folder, number, :from), @read_recording(folder, number, :to))
+  from = @read_recording(folder, @recording_name(number, :from), if_unreadable)
+  to = @read_recording(folder, @recording_name(number, :to), if_unreadable)
   attempt = evidence.judge(@pipe.name, number, from, to)
-  if attempt.finding is none and from is not none and to is not none {
+
+  // With no finding it's looked at again, since a recording that can't be read now may be later.
+  if attempt.finding is not none {
+    @judged[number] = attempt
+  } else if from is not none and to is not none and @reported.add("{number}") {
     Log.line("a recording in {folder.name} is damaged, so session {number} doesn't count")
   }
 
-  @judged[number] = attempt
   attempt
 }
 
-// A damaged recording costs one session, which is then repeated, and not the whole night.
-fn PipeFolder.read_recording(self, folder: io.Folder, number: Int, end: End) -> Recording? {
-  name = @recording_name(number, end)
-  contents = folder.read(name)
+// A damaged or unreadable recording costs one session, which is then repeated, and not the whole
+// night.
+fn PipeFolder.read_recording(
+  edit self,
+  folder: io.Folder,
+  name: Str,
+  if_unreadable: IfUnreadable,
+) -> Recording? {
+  claim if succeeds and if_unreadable is :refuse { io.Folder.read never failed }
+
+  contents = folder.read(name) catch e {
+    if if_unreadable is :refuse { fail e }
+    if @reported.add(name) {
+      Log.line("a recording can't be read, so its session doesn't count: {e}")
+    }
+
+    return none
+  }
+
   json.decode_saved<Recording>(contents) catch e {
-    Log.line("{folder.name_of(name)} is damaged, so its session doesn't count: {e}")
+    if @reported.add(name) {
+      Log.line("{folder.name_of(name)} is damaged, so its session doesn't count: {e}")
+    }
+
     none
   }
 }

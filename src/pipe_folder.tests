@@ -141,7 +141,8 @@ test "a recording that can't be read isn't remembered as damaged" {
   var folder = new_folder(night)
   folder.save(recording(:from))
   io.make_folders("pipes/high/1.inn.recording")
-  expect folder.attempts() fails io.Error { .. }
+  expect folder.attempts(:refuse) fails io.Error { .. }
+  expect folder.attempts() == [Attempt { number: 1, finding: none }]
 
   io.remove("pipes/high/1.inn.recording")
   folder.save(recording(:to))
