@@ -19,6 +19,7 @@ import ./plan { Plan }
 import ./town { Name, Pipe }
 
 pub type Night { pub readonly folder: NightFolder, pub readonly plan: Plan }
+  claim @plan.is_sound()  // So no command works from a damaged plan.
 
 pub data NotEmpty { folder: Text }
 
@@ -30,6 +31,8 @@ NotEmpty is Shown {
 
 // The folder has to be empty, or an earlier night's recordings would count toward this one.
 pub fn create(folder: Path, plan: Plan) {
+  proved require plan.is_sound()
+
   io.make_folders(folder)
   if not io.list_names(folder).all(name => file_trees.is_unfinished(name)) {
     fail NotEmpty { folder: folder.display() }

@@ -19,6 +19,15 @@ fn is_in_order(attempts: [Attempt], highest_number: Int?) -> Bool {
     and attempts.all(attempt => highest_number is some(highest) and attempt.number <= highest)
 }
 
+// Every strength is from 0 to 100, and the pipe wasn't last heard before night 1.
+pub fn Past.is_sound(self, night_number: Int) -> Bool {
+  if @last_heard is some(nights_ago) and nights_ago >= night_number { return false }
+  @attempts.all(attempt => match attempt.finding {
+    some(:leak(leak)) => 0 <= leak.strength <= 100
+    some(:quiet | :traffic) | none => true
+  })
+}
+
 // Whether a session with this number can be one of tonight's.
 pub fn Past.leaves_free(self, number: Int) -> Bool {
   if @highest_number is some(highest) { number > highest } else { true }

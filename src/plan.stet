@@ -20,6 +20,9 @@ pub data Plan {
 
 pub Plan is Json { is_saved = true }
 
+// Only damage makes a saved plan unsound.
+pub fn Plan.is_sound(self) -> Bool { @pasts.all((_, past) => past.is_sound(@night_number)) }
+
 // A new pipe has an empty one.
 pub fn Plan.past_of(self, pipe: Name) -> Past { @pasts.get(pipe) else Past {} }
 

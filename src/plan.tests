@@ -1,5 +1,5 @@
 // Plans that were damaged after they were saved.
-import server/scenarios { run_command, write_file }
+import server/scenarios { read_file, run_command, start_command, wait, write_file }
 import ./scene { files_in, with_map }
 
 with scenarios
@@ -62,3 +62,84 @@ test "a strength of 100 that was heard on night 1 is sound" {
     expect run_command("plan map.csv next --after night").stdout.contains("Night 4: 1 suspect")
   })
 }
+
+type Figure = near_zero(Offset) | near_100(Offset) | smallest | largest
+type Offset = Int where -2 <= it <= 4
+
+fn Figure.value(self) -> Int {
+  match self {
+    :near_zero(offset) => offset
+    :near_100(offset) => 100 + offset
+    :smallest => Int.min_value()
+    :largest => largest
+  }
+}
+
+test "a plan is damaged exactly when a strength or the night that a pipe was heard is impossible" (
+  first: Figure,
+  second: Figure,
+  last_heard: Figure,
+  night_number: Figure,
+) {
+  (ago, night) = (last_heard.value(), night_number.value())
+  (one, other, nights_ago, number) =
+    each((first.value(), second.value(), 1, 2), (80, 82, ago, night))
+
+  plan = saved_plan(one, other, nights_ago, number)
+  if 0 <= one <= 100
+      and 0 <= other <= 100
+      and nights_ago >= 1
+      and i128(number) - i128(nights_ago) >= 1 {
+    with_map(mill_lane, () => {
+      write_file("night/plan.json", plan)
+      expect run_command("report night").exit_code == 0
+    })
+  } else {
+    expect_damage(plan)
+  }
+}
+
+// A first night is the one to renumber, since it has no earlier sessions to give the damage away.
+test "whichever figure in a plan is extreme, no command crashes or plans a night and then fails" {
+  key = each(
+    "days_overdue",
+    "leak_at",
+    "leak_size",
+    "traffic",
+    "taps",
+    "session_length",
+    "seed",
+    "night_number",
+    "number",
+    "place",
+    "strength",
+    "highest_number",
+    "last_heard",
+    "figure_on_map",
+  )
+
+  figure = each(Int.min_value(), -1, 0, largest - 1, largest)
+  with_map("{mill_lane}\nlane,a,b,0,,,0,0", () => {
+    _ = run_command("plan map.csv first")
+    for name in ["mill", "church"] { _ = start_command("listen first {name}") }
+    wait(10s)
+    _ = run_command(
+      "plan map.csv night " + if key == "night_number" { "" } else { "--after first" }
+    )
+    _ = run_command("run night")
+    plan = read_file("night/plan.json") else panic("nothing was planned")
+    pieces = plan.split_text("\"{key}\":").list()
+    expect pieces.size > 1
+    rest = pieces[1..].map(piece => "\"{key}\":{figure}{piece[piece.skip(0, digits)..]}")
+    write_file("night/plan.json", pieces[0] + rest.join(""))
+
+    for command in commands {
+      outcome = run_command(command)
+      expect outcome.exit_code == if outcome.stderr.contains("damaged") { 1 } else { 0 }
+      expect files_in("next").is_empty()
+        == (outcome.exit_code == 1 or not command.starts_with("plan"))
+    }
+  })
+}
+
+const digits = ascii_set("0123456789")
