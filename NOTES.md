@@ -110,5 +110,7 @@
 - A listener that's frozen, or sitting out after a restart, is still running. One that starts just as
   `plan` looks at it waits for that look to end, and isn't refused. `plan` looks before it reads the
   earlier night, and again afterward.
+- A plan is damaged if it has a strength outside 0 to 100, or a pipe last heard before night 1. Every
+  command that opens it says so, changes nothing and exits with 1.
 - `plan` refuses a folder that's inside the earlier night's, since that would change the earlier
   night, and deleting it would take the new one along.

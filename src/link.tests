@@ -19,7 +19,7 @@ const pipe = Pipe { name: "high", from: "mill", to: "inn", days_overdue: 7 }
 fn new_night(length: Duration, past: Past = Past {}) -> Night {
   sim.set_max_delay(0ms)  // The disk takes no time, so that times are exact.
   (morning, pasts) = (Clock.now() + length, Map.of_pairs([(pipe.name, past)]))
-  plan = Plan { pipes: [pipe], morning, session_length: 1s, seed: 1, pasts }
+  plan = Plan { pipes: [pipe], morning, session_length: 1s, seed: 1, night_number: 2, pasts }
   night.create("night", plan)
   night.open_to_edit("night")
 }

@@ -6,7 +6,7 @@ import system
 import ./crew
 import ./evidence
 import ./listener
-import ./night { Night }
+import ./night { Night, Unsound }
 import ./pipe_folder { IfUnreadable, PipeFolder }
 import ./plan { Plan, SessionLength }
 import ./report { History }
@@ -60,6 +60,8 @@ fn first_plan(pipes: Pipes, options: PlanOptions) -> Plan {
 }
 
 fn set_up(folder: Path, plan: Plan) {
+  proved require plan.is_sound()
+
   night.create(folder, plan)
   pipe_count = plan.pipes.size.with_noun("pipe", "pipes")
   Console.print("Planned {pipe_count} for {town.listeners(plan.pipes).size} listeners.")
@@ -127,7 +129,11 @@ fn plan_next_night(map: Pipes, folder: Path, earlier: Night, options: PlanOption
   histories = survey.go_on(map, before, forgetting)
   pipes = histories.map(history => history.pipe)
   pasts = Map.of(histories, history => (history.pipe.name, history.past))
-  set_up(folder, Plan { ..first_plan(pipes, options), night_number, pasts })
+  next = Plan { ..first_plan(pipes, options), night_number, pasts }
+
+  // If the earlier night's number is under 1, its own sessions were heard before night 1.
+  if not next.is_sound() { fail Unsound { name: earlier.folder.path.display() } }
+  set_up(folder, next)
   Console.print("Night {night_number}: {report.summarize(histories)}.")
   for history in survey.leaks_left_behind(map, before) { warn_left_behind(history) }
 }

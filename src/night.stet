@@ -29,6 +29,14 @@ NotEmpty is Shown {
   }
 }
 
+pub data Unsound { name: Text }
+
+Unsound is Shown {
+  fn text(self) -> LogLine {
+    "{@name} is damaged: it has a strength outside 0 to 100, or a pipe last heard before night 1"
+  }
+}
+
 // The folder has to be empty, or an earlier night's recordings would count toward this one.
 pub fn create(folder: Path, plan: Plan) {
   proved require plan.is_sound()
@@ -50,9 +58,12 @@ pub fn open_to_edit(folder: Path) -> Night { load(night_folder.open_to_edit(fold
 
 fn load(take folder: NightFolder) -> Night {
   contents = folder.read_plan()
+  path = night_folder.plan_path(folder.path)
   plan = json.decode_saved<Plan>(contents) catch e {
-    fail error.other("{night_folder.plan_path(folder.path).display()} is damaged: {e}")
+    fail error.other("{path.display()} is damaged: {e}")
   }
+
+  if not plan.is_sound() { fail Unsound { name: path.display() } }
 
   Night { folder, plan }
 }
