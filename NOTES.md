@@ -60,7 +60,8 @@
   they do for a missing neighbor.
 - A restarted listener first sits out an invitation's notice and one session. If no session would
   fit after that, it leaves at once. After a power cut, which ends every session, it might not
-  sit out at all. It also keeps clear of every session that it agreed to before.
+  sit out at all, and it doesn't if its card was removed. It also keeps clear of every session that
+  it agreed to before.
 - Session times and morning are by the wall clock. Setting it by a quarter of a session or more loses
   the sessions under way. If it's set back, a listener also stays idle through any times that it has
   already spent in sessions.
@@ -87,8 +88,8 @@
   through a link, but no link inside it is followed.
 - A night is known by its folder and its plan.json. Any change to that file while a command is using
   the night, even `touch`, counts as replacing the night.
-- `run` tells its listeners which night it opened, by the variable `PAIRS_NIGHT_ID`. One that finds
-  another night at the path stops, even if the first night has only moved.
+- `run` tells its listeners which night it opened, by the variable `PAIRS_NIGHT_ID`. One that starts
+  after the path has stopped leading there stops, even if the night has only moved.
 
 ## Other rules, from one night to the next
 - Only the night just before is compared with the map. A pipe that was off the map for a night is

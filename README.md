@@ -111,6 +111,26 @@ pipes count as suspect.
 It plans nothing if EARLIER isn't a night, if a mended pipe isn't on the map, if the new folder is
 inside EARLIER, or if one of EARLIER's listeners is still running or frozen, even after morning.
 
+## If a night's files change
+
+A listener's sessions count only in the night that it started in, and `run` reports only on that one.
+Another night can be planned and run at the same path meanwhile.
+
+| While a night is running | What its listeners do |
+|-|-|
+| Its folder is moved on the same disk, or a link to it is removed or pointed elsewhere | They carry on in that folder, and `run` reports on it. One that `run` hadn't started yet stops |
+| Its folder is deleted, emptied or moved to another disk, or `plan.json` is deleted, moved, replaced or changed | They stop. `run` says why too, and prints no report |
+| `listeners/NAME.lock` is deleted, moved or replaced | That listener carries on. A second copy is still refused, and so is `plan --after` |
+| A card, `listeners/NAME.free`, or all of `listeners/` is deleted, moved or replaced | That listener stops, since its neighbors can't see it. One that's just about to post a new card, as after a session, carries on if there's a `listeners/` to post it in |
+
+A listener that stops says why and exits with 1, and so does its `run`. If it's in a session, it
+notices at the end. A night whose listeners have all stopped can be moved, copied or reached through
+a link.
+
+A recording that's damaged or can't be read is named on standard error, and its session is
+unfinished. That doesn't change the exit code, except that `plan --after` refuses a night with one
+that can't be read, since it might be readable later. Every command refuses a damaged `plan.json`.
+
 ## How they pair off
 
 - A listener holds an flock on its card, `listeners/NAME.free`, which says when it will be free, and
@@ -134,13 +154,17 @@ inside EARLIER, or if one of EARLIER's listeners is still running or frozen, eve
 A *notice* is how long before its session an invitation goes out: half a session, or 2 seconds if
 that's less. The *host* sends an invitation, and the *guest* receives it.
 
-Three gaps apply to every rule below.
+Two gaps apply to every rule below.
 - Each proof is about one process. That the processes fit together, through the files, is only tested.
   That includes finding and decoding the files, and all that `run` does.
 - No proof says that a pipe ever gets heard. That's only tested.
-- Nothing checks that a recording is from tonight's listeners. If you delete or move a night's folder
-  while they're running, and plan another in its place, their sessions count in the new night, and a
-  leaking pipe can be called clear. So stop them first. REVIEWS.md has the case.
+
+**A session counts only in its own night**
+- Proved: `NightFolder.enter`, which opens a night's subfolders, gives one out only if it then finds
+  `plan.json` as it was when the command began.
+- Only tested: that nothing else leads to a night's files, and all of the table above. The tests
+  replace a night at drawn times, and before each file operation of a session.
+- A recording doesn't name its night, so one that you copy into another night's folder counts there.
 
 **A listener is never in two sessions**
 - Proved: while it runs, it books each session before offering or accepting it, and its bookings never
@@ -148,8 +172,9 @@ Three gaps apply to every rule below.
   sessions that were agreed.
 - Proved, for restarts: it promises nothing until it has posted its card, and nothing that starts more
   than a notice ahead. If it finds an earlier run's card, it first sleeps for a notice and a session.
-- Only tested: that the card is still there to be found, that a second copy of a listener is refused,
-  and that a restarted listener keeps clear of its earlier sessions if the clock is set back.
+- Only tested: that the card is still there to be found, that a second copy of a listener is refused
+  even if its files were removed, and that a restarted listener keeps clear of its earlier sessions if
+  the clock is set back or its card is gone.
 
 **A circle of invitations never leaves everyone waiting**
 - Proved of the rule for choosing: in a circle of any size, it tells some listener to accept. Two
@@ -190,7 +215,7 @@ Three gaps apply to every rule below.
   invitation is only tested, and so is that an acceptance and a withdrawal can't both succeed.
 - Only tested: the limit of half a session in all, that a listener that lost under a fifth does save,
   and noticing that the clock was set. So is the comparison itself: whether a session heard a leak,
-  where, and how strongly.
+  where, and how strongly. So is that a recording that can't be read costs only its own session.
 
 **A pipe is suspect only after two separate sessions agree**
 - Proved: it's suspect exactly when two sessions with different numbers heard a leak at most 2% apart,
@@ -221,11 +246,16 @@ Three gaps apply to every rule below.
   above every one that it knows the pipe has had.
 - Proved: the pipes that are found to be left behind are exactly the suspect and unconfirmed ones that
   don't carry over. That `plan` then names them is only tested.
+- Proved: `plan` looks for every one of the earlier night's listeners, both before it reads that night
+  and afterward, and plans nothing if it finds one. Telling whether one is running is only tested.
+- Proved: it plans nothing if it failed to read a recording.
+- Checked whenever a night is opened or planned: no strength in its plan is outside 0 to 100, and no
+  pipe was last heard before night 1. It's proved that no command skips that check.
 - Proved, given how many nights ago a pipe was last heard: whether it falls due, and its days overdue.
 - Only tested, against a plain model: counting those nights, reading the options, saving the plan and
   reading it back, the `Night` line, the `heard` column, and that a flip doesn't change whether a pipe
   is disputed.
-- Only tested: that earlier nights' failures don't hold a pipe back, what `plan` refuses, that the
+- Only tested: that earlier nights' failures don't hold a pipe back, what else `plan` refuses, that the
   earlier night is left unchanged, and that a kill or a power cut leaves the whole new night or none.
 
 **Dead or frozen listeners and noisy streets don't hold up other pipes**
@@ -237,7 +267,7 @@ Three gaps apply to every rule below.
 
 The tests run on a simulated machine, with kills, freezes, power cuts, disk faults and a clock that
 jumps. The scripts in test/ use real processes, with kills and freezes, a town of 400 listeners,
-and a survey of several nights whose rows flip.
+a survey of several nights whose rows flip, and nights that are replaced while they run.
 
 Three things are checked at run time, with a panic: that a listener hosts a session only if that time
 is free, cancels only its latest booking, and acts only on invitations for its own pipes.
