@@ -1,8 +1,9 @@
 // When `run` starts its listeners, and when it gives up on them.
 import tasks
 import server/scenarios { move_clock, start_command, wait }
+import ./made_up { header }
 import ./main
-import ./scene { files_ending_in, header, listed_as, start_listeners, with_map, with_night }
+import ./scene { files_ending_in, listed_as, start_listeners, with_map, with_night }
 
 with scenarios
 

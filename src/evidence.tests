@@ -1,17 +1,10 @@
+import ./made_up { watertight }
 import ./town { Percent, Pipe }
 
-const leaky = Pipe {
-  name: "high",
-  from: "mill",
-  to: "inn",
-  days_overdue: 0,
-  leak_at: 40,
-  leak_size: 5,
-}
+const leaky = Pipe { ..watertight, leak_at: 40, leak_size: 5 }
 
 fn recording(end: End, number: Int = 1, starts: Moment = Moment.epoch()) -> Recording {
-  session = Session { pipe: leaky.name, number, starts }
-  Recording { session, end, samples: sound.make_up(leaky, end, 1, number) }
+  made_up.recording(leaky, Session { pipe: leaky.name, number, starts }, end)
 }
 
 test "a session counts only with a recording of it from each end" {

@@ -4,6 +4,7 @@ import sim
 import server/scenarios {
   HostProcess, becomes_true, move_clock, power_loss, read_file, run_command, wait, write_file,
 }
+import ./made_up { triangle }
 import ./scene { expect_all_to_finish, listed_as, sessions, start_listeners, with_map, with_night }
 
 with scenarios
@@ -265,8 +266,6 @@ test "whatever number a stray file has, it costs its pipe only the sessions that
     expect listed_as(heading) == ["ab"] and listed_as("Clear") == ["bc"]
   })
 }
-
-const triangle = "ab,a,b,0,40,5,0,0\nbc,b,c,0,,,0,0\nca,c,a,0,,,0,0"
 
 // Starts again any of these listeners that have gone, and waits for them all.
 fn finish_night(first: [HostProcess]) {

@@ -1,5 +1,6 @@
 // Whose turn it is: no pipe is crowded out by others that keep failing, or that are less urgent.
 import server/scenarios { run_command, wait }
+import ./made_up { FewDays }
 import ./scene { expect_all_to_finish, listed_as, start_listeners, with_night }
 
 with scenarios
@@ -14,7 +15,6 @@ table Spoke | readings: Str | heading: Str {
   leaky     | "40,5,0,0"    | "Suspect"
 }
 
-type FewDays = Int where 0 <= it <= 2  // So that pipes often tie.
 type Spokes = List<(Spoke, FewDays)> where 1 <= it.size <= 8
 
 const turn = 1600ms  // A notice, a session, and time for the disk.

@@ -1,6 +1,7 @@
 // Standing idle for a busy neighbor: when a listener has to, and what that mustn't cost.
 import unix
 import server/scenarios { HostProcess, move_clock, wait }
+import ./made_up { FewDays }
 import ./scene {
   expect_all_to_finish, files_ending_in, listed_as, sessions, start_listeners, with_night,
 }
@@ -190,7 +191,6 @@ test "whatever befalls the neighbor that a listener waits for, its other pipes a
   })
 }
 
-type FewDays = Int where 0 <= it <= 2  // So that pipes often tie.
 type Ring = List<(FewDays, Sounds, LagPercent)> where 3 <= it.size <= 6
 
 test "a circle of listeners that are out of step is never left standing idle" (ring: Ring) {

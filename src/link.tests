@@ -4,8 +4,8 @@ import sim
 import system { FakeDisk }
 import tasks
 import ./card { Card }
-import ./evidence { Recording }
 import ./held_file
+import ./made_up { Outcome, watertight }
 import ./night
 import ./past { Past }
 import ./sound { Leak }
@@ -13,7 +13,7 @@ import ./town { Pipe }
 
 with Fs, Disk, FileInfo, FileControl = FakeDisk.new(), Clock = FakeClock.new()
 
-const pipe = Pipe { name: "high", from: "mill", to: "inn", days_overdue: 7 }
+const pipe = Pipe { ..watertight, days_overdue: 7 }
 
 // Its sessions last a second.
 fn new_night(length: Duration, past: Past = Past {}) -> Night {
@@ -118,21 +118,19 @@ type Event = spoiled | unfinished | leak | quiet | lapse
 fn play(edit own: Link, events: [Event]) {
   for event in events {
     number = own.folder.attempts().size + 1
-    if event is :lapse {
-      own.note_lapse(number)
-      continue
+    outcome: Outcome = match event {
+      :spoiled => :spoiled
+      :unfinished => :unfinished
+      :leak => :leak_at(40)
+      :quiet => :as_mapped
+      :lapse => {
+        own.note_lapse(number)
+        continue
+      }
     }
 
-    heard = match event {
-      :spoiled => Pipe { ..pipe, traffic: 100 }
-      :leak => Pipe { ..pipe, leak_at: 40, leak_size: 5 }
-      :unfinished | :quiet | :lapse => pipe
-    }
-
-    session = Session { pipe: "high", number, starts: Clock.now() }
-    for end in End.all {
-      if event is :unfinished and end is :to { continue }
-      own.folder.save(Recording { session, end, samples: sound.make_up(heard, end, 1, 1) })
+    for recording in made_up.recordings(pipe, number, Clock.now(), outcome) {
+      own.folder.save(recording)
     }
 
     own.note_session()

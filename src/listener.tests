@@ -1,13 +1,12 @@
 // Each listener here is a process of its own, on one simulated disk.
 import sim
 import server/scenarios { CommandResult, move_clock, run_command, wait }
+import ./made_up { triangle }
 import ./scene {
   expect_all_to_finish, files_ending_in, listed_as, sessions, start_listeners, with_night,
 }
 
 with scenarios
-
-const triangle = "ab,a,b,0,40,5,0,0\nbc,b,c,0,,,0,0\nca,c,a,0,,,0,0"
 
 test "a leak takes two sessions, and a sound pipe one" {
   with_night(triangle, 1m, () => {

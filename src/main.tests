@@ -2,9 +2,9 @@
 import json
 import server/scenarios { CommandResult, read_file, run_command, wait, write_file }
 import ./evidence { Recording }
+import ./made_up { watertight }
 import ./scene { listed_as, start_listeners, with_map, with_night }
 import ./sound
-import ./town { Pipe }
 
 with scenarios
 
@@ -160,10 +160,9 @@ test "a night's seed chooses its readings" {
     _ = run_command("plan map.csv night --seed {seed}")
     _ = run_command("run night")
     saved = read_file("night/pipes/high/1.mill.recording") else panic("mill recorded nothing")
-    pipe = Pipe { name: "high", from: "mill", to: "inn", days_overdue: 0 }
     samples = json.decode<Recording>(saved).samples
-    expect samples == sound.make_up(pipe, :from, seed, 1)
-    expect samples != sound.make_up(pipe, :from, seed + 1, 1)
+    expect samples == sound.make_up(watertight, :from, seed, 1)
+    expect samples != sound.make_up(watertight, :from, seed + 1, 1)
   })
 }
 

@@ -1,11 +1,12 @@
 import clock { FakeClock }
 import system { FakeDisk }
+import ./made_up { watertight }
 
 with Fs, Disk, FileInfo, FileControl = FakeDisk.new(), Clock = FakeClock.new()
 
 fn new_night() -> Night {
-  pipe = Pipe { name: "high", from: "mill", to: "inn", days_overdue: 0 }
-  create("night", Plan { pipes: [pipe], morning: Clock.now() + 1h, session_length: 1s, seed: 1 })
+  morning = Clock.now() + 1h
+  create("night", Plan { pipes: [watertight], morning, session_length: 1s, seed: 1 })
   open_to_edit("night")
 }
 

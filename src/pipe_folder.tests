@@ -1,12 +1,10 @@
 import system { FakeDisk, FakeLog }
 import tasks
 import ./evidence { Session }
+import ./made_up { watertight }
 import ./night_folder
-import ./sound
 
 with Fs, Disk, FileInfo, FileControl = FakeDisk.new(), Log = FakeLog.new()
-
-const pipe = Pipe { name: "high", from: "mill", to: "inn", days_overdue: 0 }
 
 fn new_night() -> NightFolder {
   io.save("plan.json", "")
@@ -17,7 +15,7 @@ fn new_night() -> NightFolder {
 fn new_folder(night: NightFolder, past: Past = Past {}) -> PipeFolder {
   from night
 
-  folder = PipeFolder.new(night, pipe, past)
+  folder = PipeFolder.new(night, watertight, past)
   folder.create()
   folder
 }
@@ -28,7 +26,7 @@ fn invitation_for(starts: Duration) -> Invitation {
 }
 
 fn recording(end: End) -> Recording {
-  Recording { session: invitation_for(1s).session, end, samples: sound.make_up(pipe, end, 1, 1) }
+  made_up.recording(watertight, invitation_for(1s).session, end)
 }
 
 test "an invitation that was accepted can't be withdrawn" {
@@ -132,7 +130,7 @@ test "a session with both recordings either counts or is reported, whichever byt
 test "a folder that can't be listed isn't taken for one with no sessions" {
   night = new_night()
   io.save("pipes/high", "")
-  var folder = PipeFolder.new(night, pipe)
+  var folder = PipeFolder.new(night, watertight)
   expect folder.attempts() fails io.Error { reason: :not_folder, .. }
 }
 

@@ -1,6 +1,7 @@
 // A survey of four nights, on a map that's redrawn for each of them.
 import server/scenarios { CommandResult, run_command, write_file }
-import ./scene { header, with_map }
+import ./made_up { header }
+import ./scene { output_of, with_map }
 
 with scenarios
 
@@ -30,12 +31,6 @@ const thursdays_map = """
   market-row,school,market,45,,,0,0
   farm-track,bridge,farm,200,,,0,0
   """
-
-fn output_of(command: Str) -> Text {
-  outcome = run_command(command)
-  expect outcome.exit_code == 0 and not outcome.stderr.contains("left behind")
-  outcome.stdout
-}
 
 fn check_monday() {
   write_file("mon.csv", header + mondays_map)

@@ -6,10 +6,10 @@ import ./scene { listed_as, start_listeners, with_night }
 
 with scenarios
 
-const triangle = "ab,a,b,0,40,5,0,0\nbc,b,c,0,40,5,0,0\nca,c,a,0,,,0,0"
+const two_leaks = "ab,a,b,0,40,5,0,0\nbc,b,c,0,40,5,0,0\nca,c,a,0,,,0,0"
 
 test "a second `run` is refused even if the lock files were removed, and the first carries on" {
-  with_night(triangle, 1m, () => {
+  with_night(two_leaks, 1m, () => {
     first = start_command("run night")
     wait(1s)
     for name in ["a", "b", "c"] { remove_file("night/listeners/{name}.lock") }
@@ -44,7 +44,7 @@ test "whatever files a listener loses, it has one session at a time, and finishe
   frozen: Who?,
   tenths_frozen: Tenths,
 ) {
-  with_night(triangle, 2m, () => {
+  with_night(two_leaks, 2m, () => {
     firsts = start_listeners(["a", "b", "c"])
     wait(100ms * tenths_in)
     if frozen is some(who) { firsts[Int(who)].signal(:stop) }

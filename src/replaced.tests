@@ -4,7 +4,8 @@ import file_details
 import io
 import sim
 import server/scenarios { HostProcess, main_host, run_command, start_command, wait, write_file }
-import ./scene { files_in, header, with_map }
+import ./made_up { header }
+import ./scene { files_in, with_map }
 
 with scenarios
 

@@ -1,3 +1,4 @@
+import ./made_up { FewDays }
 import ./sound { Finding, Leak }
 import ./town { Name, Percent }
 
@@ -155,7 +156,6 @@ fn expected_line(heard: [Heard], days_overdue: Int) -> (Text, Int, Text) {
   }
 }
 
-type FewDays = Int where 0 <= it <= 2  // So that pipes often tie.
 type FewHeard = List<Heard> where it.size <= 5
 
 test "the text has each pipe under its heading, by rank and then in the map's order" (

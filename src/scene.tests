@@ -1,12 +1,11 @@
 // Helpers for tests that run the real main on a simulated machine, with its night in night/.
 import json
-import server/scenarios { HostProcess, main_host, run_command, start_command }
+import server/scenarios { HostProcess, main_host, run_command, start_command, write_file }
 import ./evidence { Recording, Session }
 import ./invitations { Invitation }
+import ./made_up { header }
 import ./main
-import ./town
-
-pub const header = "pipe,from,to,days_overdue,leak_at,leak_size,traffic,taps\n"
+import ./town { Pipe }
 
 // Runs a scene on a machine that has these rows in map.csv.
 pub fn with_map(rows: Str, scene: fn()) {
@@ -29,6 +28,21 @@ pub fn with_night(rows: Str, length: Duration, scene: fn(), session_length: Dura
     expect sessions().all(session => session.starts + session_length <= morning)
     expect_no_overlap(town.parse_map(header + rows), session_length)
   })
+}
+
+// Runs a command that has to succeed, and leave no leak behind.
+pub fn output_of(command: Str) -> Text {
+  outcome = run_command(command)
+  expect outcome.exit_code == 0 and not outcome.stderr.contains("left behind")
+  outcome.stdout
+}
+
+// Writes the files that the pipe's listeners would, in the night that has this folder.
+pub fn write_recordings(folder: Str, pipe: Pipe, recordings: [Recording]) {
+  for recording in recordings {
+    name = "{recording.session.number}.{pipe.listener_at(recording.end)}.recording"
+    write_file("{folder}/pipes/{pipe.name}/{name}", json.encode(recording))
+  }
 }
 
 pub fn start_listeners(names: [Str]) -> List<HostProcess> {
@@ -75,7 +89,7 @@ pub fn sessions() -> List<Session> {
 }
 
 // Checks the first rule from the files alone. Sessions that were broken off count too.
-fn expect_no_overlap(pipes: [town.Pipe], session_length: Duration) {
+fn expect_no_overlap(pipes: [Pipe], session_length: Duration) {
   all = sessions()
   for name in town.listeners(pipes) {
     own = pipes.filter(pipe => pipe.from == name or pipe.to == name).map(pipe => pipe.name)

@@ -3,24 +3,19 @@ import server/scenarios {
   CommandResult, check_all_or_nothing, read_file, remove_file, run_command, start_command, wait,
   write_file,
 }
+import ./made_up { header }
 import ./scene {
-  header, expect_all_to_finish, files_in, listed_as, sessions, start_listeners, with_map,
+  expect_all_to_finish, files_in, listed_as, output_of, sessions, start_listeners, with_map,
   with_night,
 }
 
 with scenarios
 
-fn succeed(command: Str) -> Text {
-  outcome = run_command(command)
-  expect outcome.exit_code == 0
-  outcome.stdout
-}
-
 // Runs a scene after a first night with this map, which is in first/.
 fn after_a_night(rows: Str, scene: fn()) {
   with_map(rows, () => {
-    _ = succeed("plan map.csv first --night 10s")
-    _ = succeed("run first")
+    _ = output_of("plan map.csv first --night 10s")
+    _ = output_of("run first")
     scene()
   })
 }
@@ -29,7 +24,7 @@ const three_kinds = "leaky,a,b,0,40,5,0,0\nsound,c,d,0,,,0,0\nnoisy,e,f,9,,,100,
 
 test "settled pipes get no more sessions, and the counts go on across nights" {
   after_a_night(three_kinds, () => {
-    expect succeed("report first").contains("noisy  9 days overdue  3 sessions spoiled")
+    expect output_of("report first").contains("noisy  9 days overdue  3 sessions spoiled")
     expect run_command("plan map.csv night --after first --night 10s") == CommandResult {
       stdout: "Planned 3 pipes for 6 listeners.\n"
         + "Night 2: 1 suspect, 0 unconfirmed, 1 unheard, 1 clear.\n",
@@ -44,7 +39,7 @@ test "settled pipes get no more sessions, and the counts go on across nights" {
 
 test "a disputed pipe counts as suspect" {
   after_a_night("tap9,c,d,9,,,0,90", () => {
-    expect succeed("plan map.csv night --after first")
+    expect output_of("plan map.csv night --after first")
       .ends_with("Night 2: 1 suspect, 0 unconfirmed, 0 unheard, 0 clear.\n")
     expect listed_as("Suspect but disputed") == ["tap9"]
   })
@@ -54,8 +49,8 @@ test "a pipe is new unless its name and both of its listeners are the same" {
   after_a_night("ab,a,b,5,,,0,0", () => {
     row = each("ba,a,b", "ba,b,a", "ab,a,c", "ab,c,a", "ab,c,b", "ab,b,c")
     write_file("map.csv", header + row + ",5,,,0,0")
-    _ = succeed("plan map.csv night --after first")
-    expect succeed("report night").contains("  5 days overdue  no session was held")
+    _ = output_of("plan map.csv night --after first")
+    expect output_of("report night").contains("  5 days overdue  no session was held")
   })
 }
 
@@ -63,7 +58,7 @@ test "pipes carry over without a word however often they flip, and a leak stays 
   flipped = "leaky,b,a,0,60,5,0,0\nsound,d,c,0,,,0,0\nnoisy,f,e,9,,,100,0"
   after_a_night(three_kinds, () => {
     // The sessions heard it at 39% and 40%, and their average is rounded down from either end.
-    expect succeed("report first").contains("39% of the way from a to b  sessions 1 and 2\n")
+    expect output_of("report first").contains("39% of the way from a to b  sessions 1 and 2\n")
     nights = [
       (flipped, "60% of the way from b to a"),
       (flipped, "60% of the way from b to a"),
@@ -79,7 +74,7 @@ test "pipes carry over without a word however often they flip, and a leak stays 
           + "Night {night}: 1 suspect, 0 unconfirmed, 1 unheard, 1 clear.\n",
       }
 
-      report = succeed("report n{night}")
+      report = output_of("report n{night}")
       expect report.contains("{place}  sessions 1 and 2  heard {night - 1} night")
       expect report.contains("noisy  {night + 8} days overdue  3 sessions spoiled")
     }
@@ -93,11 +88,11 @@ test "after a flip, a session confirms a leak at the same spot, and not one at t
   )
 
   with_map("ab,a,b,0,20,5,0,0", () => {
-    _ = succeed("plan map.csv first --night 2s")
-    expect succeed("run first").contains("% of the way from a to b  session 1\n")
+    _ = output_of("plan map.csv first --night 2s")
+    expect output_of("run first").contains("% of the way from a to b  session 1\n")
     write_file("map.csv", header + "ab,b,a,0,{leak_at},5,0,0")
-    _ = succeed("plan map.csv night --after first")
-    expect succeed("run night").contains("{ending}\n")
+    _ = output_of("plan map.csv night --after first")
+    expect output_of("run night").contains("{ending}\n")
   })
 }
 
@@ -107,9 +102,9 @@ fn days_overdue_for(figures: [Int]) -> List<Int> {
   with_map("", () => {
     for at, figure in figures {
       write_file("map.csv", header + "ab,a,b,{figure},,,0,0")
-      _ = succeed("plan map.csv n{at}" + if at == 0 { "" } else { " --after n{at - 1}" })
+      _ = output_of("plan map.csv n{at}" + if at == 0 { "" } else { " --after n{at - 1}" })
       days.append(
-        succeed("report n{at}").replace(",", "").words().filter_map(word => word.to_int())
+        output_of("report n{at}").replace(",", "").words().filter_map(word => word.to_int())
       )
     }
   })
@@ -130,10 +125,10 @@ test days_overdue_for {
 
 test "options aren't inherited" {
   with_map("ab,a,b,0,,,0,0", () => {
-    _ = succeed("plan map.csv first --night 1ms --session 3s --seed 8")
-    _ = succeed("plan map.csv night --after first")
+    _ = output_of("plan map.csv first --night 1ms --session 3s --seed 8")
+    _ = output_of("plan map.csv night --after first")
     expect read_file("night/plan.json")?.contains(`"session_length":1000,"seed":1,`) == true
-    expect succeed("run night").contains("Clear:\n  ab")
+    expect output_of("run night").contains("Clear:\n  ab")
   })
 }
 
@@ -153,10 +148,10 @@ test "nothing is planned after what isn't a night" {
 test "each step is one night, whatever the date" {
   after_a_night("ab,a,b,0,,,0,0", () => {
     wait(each(0s, 100h))
-    _ = succeed("plan map.csv second --after first")
-    _ = succeed("plan map.csv third --after second")
-    expect succeed("report second").ends_with("Clear:\n  ab  heard 1 night ago\n")
-    expect succeed("report third").ends_with("Clear:\n  ab  heard 2 nights ago\n")
+    _ = output_of("plan map.csv second --after first")
+    _ = output_of("plan map.csv third --after second")
+    expect output_of("report second").ends_with("Clear:\n  ab  heard 1 night ago\n")
+    expect output_of("report third").ends_with("Clear:\n  ab  heard 2 nights ago\n")
   })
 }
 
@@ -164,10 +159,10 @@ test "each step is one night, whatever the date" {
 fn report_after(nights: Int, options: Str) -> Text {
   for at in 1..=nights {
     earlier = if at == 1 { "first" } else { "n{at - 1}" }
-    _ = succeed("plan map.csv n{at} --after {earlier} {options}")
+    _ = output_of("plan map.csv n{at} --after {earlier} {options}")
   }
 
-  succeed("report n{nights}")
+  output_of("report n{nights}")
 }
 
 test "a clear pipe falls due once it was last heard more than --keep nights ago" {
@@ -186,9 +181,9 @@ test "a clear pipe falls due once it was last heard more than --keep nights ago"
 test "only clear pipes fall due, and a figure that has just changed stands" {
   after_a_night(three_kinds, () => {
     write_file("map.csv", header + three_kinds.replace("sound,c,d,0", "sound,c,d,4"))
-    _ = succeed("plan map.csv night --after first --keep 0")
+    _ = output_of("plan map.csv night --after first --keep 0")
     expect listed_as("Suspect") == ["leaky"]
-    report = succeed("report night")
+    report = output_of("report night")
     expect report.contains("noisy  10 days overdue  3 sessions spoiled by traffic\n")
     expect report.contains("sound  4 days overdue   no session was held\n")
   })
@@ -196,16 +191,16 @@ test "only clear pipes fall due, and a figure that has just changed stands" {
 
 test "mended pipes forget their sessions for good, whatever they showed" {
   after_a_night(three_kinds, () => {
-    _ = succeed("plan map.csv second --after first --mended leaky --mended sound --mended noisy")
-    _ = succeed("plan map.csv night --after second")
-    expect succeed("report night").contains("""
+    _ = output_of("plan map.csv second --after first --mended leaky --mended sound --mended noisy")
+    _ = output_of("plan map.csv night --after second")
+    expect output_of("report night").contains("""
       Unheard, most overdue first:
         noisy  11 days overdue  no session was held
         leaky  2 days overdue   no session was held
         sound  2 days overdue   no session was held
       """)
 
-    expect succeed("run night").contains("from a to b  sessions 3 and 4\n")
+    expect output_of("run night").contains("from a to b  sessions 3 and 4\n")
   })
 }
 
@@ -230,7 +225,7 @@ test "--keep and --mended need --after, and --keep is 0 or more" {
 
 test "a second --after is a wrong command line, even with the same folder" {
   with_map("ab,a,b,0,,,0,0", () => {
-    for folder in ["north", "south"] { _ = succeed("plan map.csv {folder}") }
+    for folder in ["north", "south"] { _ = output_of("plan map.csv {folder}") }
     outcome = run_command("plan map.csv night --after north --after {each("south", "north")}")
     expect outcome.exit_code == 2 and outcome.stdout == ""
     expect outcome.stderr.contains("--after can only be given once")
@@ -240,8 +235,8 @@ test "a second --after is a wrong command line, even with the same folder" {
 
 test "a folder that's named --after isn't taken for a second one" {
   with_map("ab,a,b,0,,,0,0", () => {
-    _ = succeed("plan map.csv north")
-    expect succeed("plan --after north -- map.csv --after").contains("Night 2")
+    _ = output_of("plan map.csv north")
+    expect output_of("plan --after north -- map.csv --after").contains("Night 2")
   })
 }
 
@@ -259,7 +254,7 @@ type Options = List<Option> where it.size <= 6
 
 test "in any order, every option but --after can be repeated" (options: Options) {
   with_map("ab,a,b,0,,,0,0", () => {
-    for folder in ["north", "south"] { _ = succeed("plan map.csv {folder}") }
+    for folder in ["north", "south"] { _ = output_of("plan map.csv {folder}") }
     is_right = match options.count(option => option is :after | :joined_after) {
       0 => not options.any(option => option is :keep | :mended)
       1 => true
@@ -276,8 +271,8 @@ test "each suspect or unconfirmed pipe that's left behind is named, and no other
   leaky_pipes = "kept,g,h,0,40,5,0,0\nflipped,k,l,0,40,5,0,0\nmoved,i,j,0,40,5,0,0"
   with_map("{three_kinds}\n{leaky_pipes}", () => {
     (length, standing) = each(("10s", "suspect"), ("2s", "unconfirmed"))
-    _ = succeed("plan map.csv first --night {length}")
-    _ = succeed("run first")
+    _ = output_of("plan map.csv first --night {length}")
+    _ = output_of("run first")
     write_file(
       "map.csv",
       header + "kept,g,h,0,40,5,0,0\nflipped,l,k,0,60,5,0,0\nmoved,j,m,0,40,5,0,0",
@@ -312,13 +307,13 @@ test "nothing is planned while a listener runs, even frozen or sitting out" {
 
     expect read_file("next/plan.json") is none
     listener.signal(:kill)
-    _ = succeed("plan map.csv next --after night")
+    _ = output_of("plan map.csv next --after night")
   })
 }
 
 test "a session that a frozen listener saves after morning isn't lost" {
   with_map("ab,a,b,0,40,5,0,0", () => {
-    _ = succeed("plan map.csv night --night 6500ms --session 2s")
+    _ = output_of("plan map.csv night --night 6500ms --session 2s")
     morning = Clock.now() + 6500ms
     listeners = start_listeners(["a", "b"])
     wait(5s)
@@ -333,7 +328,7 @@ test "a session that a frozen listener saves after morning isn't lost" {
     expect read_file("next/plan.json") is none
     listeners[1].signal(:cont)
     expect_all_to_finish(listeners)
-    expect succeed("plan map.csv next --after night").contains("Night 2: 1 suspect,")
+    expect output_of("plan map.csv next --after night").contains("Night 2: 1 suspect,")
   })
 }
 
@@ -360,7 +355,7 @@ test "whenever a listener is frozen and a night is planned, no session is left o
     if is_running {
       expect outcome.exit_code == 1 and read_file("next/plan.json") is none
     } else {
-      expect outcome == settled and succeed("report next") == succeed("report later")
+      expect outcome == settled and output_of("report next") == output_of("report later")
     }
   })
 }
@@ -378,11 +373,11 @@ test "listeners that start while their night is being read aren't refused" {
 
 test "the earlier night is left unchanged, whether or not it was run" {
   with_map(three_kinds, () => {
-    _ = succeed("plan map.csv first --night 10s")
-    if each(false, true) { _ = succeed("run first") }
+    _ = output_of("plan map.csv first --night 10s")
+    if each(false, true) { _ = output_of("run first") }
     before = files_in("first")
-    _ = succeed("plan map.csv night --after first --keep 0 --mended leaky")
-    _ = succeed("run night")
+    _ = output_of("plan map.csv night --after first --keep 0 --mended leaky")
+    _ = output_of("run night")
     expect not before.is_empty() and files_in("first") == before
   })
 }
@@ -402,23 +397,23 @@ test "the new night can't be in the earlier one's folder" {
 
 test "running or deleting the earlier night afterward changes nothing in the new one" {
   with_map(three_kinds, () => {
-    _ = succeed("plan map.csv first --night 1m")
+    _ = output_of("plan map.csv first --night 1m")
     expect_all_to_finish([start_command("listen first a"), start_command("listen first b")])
-    _ = succeed("plan map.csv night --after first")
-    planned = succeed("report night")
+    _ = output_of("plan map.csv night --after first")
+    planned = output_of("report night")
     expect listed_as("Suspect") == ["leaky"] and listed_as("Unheard") == ["noisy", "sound"]
 
-    _ = succeed("run first")
-    expect succeed("report night") == planned
+    _ = output_of("run first")
+    expect output_of("report night") == planned
     for (path, _) in files_in("first") { remove_file(path) }
-    expect run_command("report first").exit_code == 1 and succeed("report night") == planned
+    expect run_command("report first").exit_code == 1 and output_of("report night") == planned
   })
 }
 
 test "whatever fails during plan, there's the whole new night or none" {
   with_map("leaky,a,b,0,40,5,0,0\nsound,c,d,0,,,0,0", () => {
-    _ = succeed("plan map.csv first --night 10s")
-    _ = succeed("run first")
+    _ = output_of("plan map.csv first --night 10s")
+    _ = output_of("run first")
     check_all_or_nothing(
       "plan map.csv night --after first",
       reads: ["report night", "report first"],

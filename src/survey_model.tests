@@ -1,12 +1,13 @@
 // Follows one pipe through drawn nights, and compares the real main with a plain model.
 import json
 import server/scenarios { read_file, run_command, write_file }
-import ./evidence { Attempt, Recording, Session }
+import ./evidence { Attempt }
+import ./made_up { Outcome, header }
 import ./plan { Plan }
 import ./report { History }
-import ./scene { header, with_map }
+import ./scene { with_map, write_recordings }
 import ./sound { Leak }
-import ./town { End, Pipe }
+import ./town { Pipe }
 
 with scenarios
 
@@ -81,23 +82,18 @@ fn Model.go_on(edit self, step: Step) {
 // Writes the files that two listeners would leave.
 fn Model.hold(edit self, event: Event) {
   (near, far) = if @pipe.from == "a" { (10, 90) } else { (90, 10) }
-  street = match event {
-    :spoiled => Pipe { ..@pipe, traffic: 100 }
-    :near_leak => Pipe { ..@pipe, leak_at: near, leak_size: 5 }
-    :far_leak => Pipe { ..@pipe, leak_at: far, leak_size: 5 }
-    :unfinished | :quiet => @pipe
+  outcome: Outcome = match event {
+    :unfinished => :unfinished
+    :spoiled => :spoiled
+    :quiet => :as_mapped
+    :near_leak => :leak_at(near)
+    :far_leak => :leak_at(far)
   }
 
   number = @next_number
-  session = Session { pipe: "ab", number, starts: Clock.now() }
-  readings = End.all.map(end => sound.make_up(street, end, 1, 1))
-  for at, end in End.all {
-    if event is :unfinished and end is :to { continue }
-    recording = json.encode(Recording { session, end, samples: readings[at] })
-    write_file("n{@night}/pipes/ab/{number}.{@pipe.listener_at(end)}.recording", recording)
-  }
-
-  finding = if event is :unfinished { none } else { sound.correlate(readings[0], readings[1]) }
+  recordings = made_up.recordings(@pipe, number, Clock.now(), outcome)
+  write_recordings("n{@night}", @pipe, recordings)
+  finding = if recordings is [from, to] { sound.correlate(from.samples, to.samples) } else { none }
   @held.push(Held { night: @night, from: @pipe.from, event, attempt: Attempt { number, finding } })
   @next_number += 1
 }

@@ -1,11 +1,9 @@
 // A survey of three nights, the first of which was planned before there was an --after.
 import json
 import server/scenarios { CommandResult, read_file, run_command, write_file }
-import ./evidence { Recording, Session }
+import ./made_up { header }
 import ./plan { Plan }
-import ./scene { header, with_map }
-import ./sound
-import ./town { End }
+import ./scene { output_of, with_map, write_recordings }
 
 with scenarios
 
@@ -43,20 +41,10 @@ fn write_monday() {
   session_counts = [2, 1, 1, 2, 0, 1]
   for row, pipe in plan.pipes {
     for number in 1..=session_counts[row] {
-      session = Session { pipe: pipe.name, number, starts: plan.morning - 4s + 1s * number }
-      for end in End.all {
-        recording = Recording { session, end, samples: sound.make_up(pipe, end, 1, number) }
-        name = "{number}.{pipe.listener_at(end)}.recording"
-        write_file("mon/pipes/{pipe.name}/{name}", json.encode(recording))
-      }
+      starts = plan.morning - 4s + 1s * number
+      write_recordings("mon", pipe, made_up.recordings(pipe, number, starts, :as_mapped))
     }
   }
-}
-
-fn output_of(command: Str) -> Text {
-  outcome = run_command(command)
-  expect outcome.exit_code == 0
-  outcome.stdout
 }
 
 fn check_tuesday() {

@@ -1,4 +1,4 @@
-const header = "pipe,from,to,days_overdue,leak_at,leak_size,traffic,taps\n"
+import ./made_up { header }
 
 fn problem_in(rows: Str) -> Text {
   _ = parse_map(header + rows) catch e { return "{e}" }
