@@ -1,6 +1,7 @@
 // Standing idle for a busy neighbor: when a listener has to, and what that mustn't cost.
 import unix
 import server/scenarios { HostProcess, move_clock, wait }
+import ./junctions { Street, start_junctions, streets }
 import ./made_up { FewDays }
 import ./scene {
   expect_all_to_finish, files_ending_in, listed_as, sessions, start_listeners, with_night,
@@ -8,27 +9,8 @@ import ./scene {
 
 with scenarios
 
-const quiet = ",,0,0"
-const noisy = ",,100,0"
-
-// Pipes from each of a and b to listeners of their own, which have the pipes' names.
-fn streets(count: Size, readings: Str) -> Text {
-  ["a", "b"]
-    .flat_map(hub => List.filled_by(count, at => "{hub}{at},{hub},{hub}{at},0,{readings}\n"))
-    .join("")
-}
-
-// Starts the streets' listeners, and then a, and then b. Returns a and b.
-fn start_junctions(street_count: Size, lag: Duration) -> List<HostProcess> {
-  for at in 0..street_count { _ = start_listeners(["a{at}", "b{at}"]) }
-  wait(500ms)
-  first = start_listeners(["a"])
-  wait(lag)
-  first + start_listeners(["b"])
-}
-
 test "an overdue leak between two junctions that are out of step is suspect in a few sessions" {
-  with_night("main,a,b,900,40,5,0,0\n" + streets(8, each(noisy, quiet)), 1m, () => {
+  with_night("main,a,b,900,40,5,0,0\n" + streets(8, each(Street.noisy, :quiet)), 1m, () => {
     _ = start_junctions(8, each(500ms, 550ms, 600ms))
     wait(5500ms)
     expect listed_as("Suspect") == ["main"]
@@ -53,13 +35,6 @@ fn expect_main_to_lose_one_turn_at_most(session_count: Size, since: Moment) {
   }
 }
 
-// How a pipe sounds, for how many sessions it stays as urgent as it was, and where it ends up.
-table Sounds | readings: Str | session_count: Size | heading: Str {
-  sound      | quiet         | 1                   | "Clear"
-  leaky      | "40,5,0,0"    | 2                   | "Suspect"
-  drowned    | noisy         | 2                   | "Unheard"
-}
-
 // A pipe from a that's more overdue than main.
 table Rival | row: Str {
   absent    | ""
@@ -73,20 +48,20 @@ type LagPercent = Int where 0 <= it <= 200  // Of a session.
 fn check_turns(
   street_count: StreetCount,
   lag_percent: LagPercent,
-  main: Sounds,
+  main: Street,
   rival: Rival,
   are_streets_noisy: Bool,
   has_long_sessions: Bool,
 ) {
   length = if has_long_sessions { 8s } else { 1s }
-  rows = streets(street_count, if are_streets_noisy { noisy } else { quiet })
+  rows = streets(street_count, if are_streets_noisy { :noisy } else { :quiet })
     + rival.row
     + "main,a,b,900,{main.readings}"
   with_night(rows, length * 14, session_length: length, () => {
     if rival is :heard { _ = start_listeners(["r"]) }
-    junctions = start_junctions(street_count, length * lag_percent / 100)
+    hubs = start_junctions(street_count, length * lag_percent / 100)
     var since = Clock.now()
-    expect_all_to_finish(junctions)
+    expect_all_to_finish(hubs)
     for session in sessions() {
       if session.pipe == "rival" { since = max(since, session.starts + length) }
     }
@@ -98,7 +73,7 @@ fn check_turns(
 test "while a pipe is the most urgent at both ends, each starts at most one session before it" (
   street_count: StreetCount,
   lag_percent: LagPercent,
-  main: Sounds,
+  main: Street,
   rival: Rival,
   are_streets_noisy: Bool,
   has_long_sessions: Bool,
@@ -107,7 +82,7 @@ test "while a pipe is the most urgent at both ends, each starts at most one sess
 }
 
 test "a spoiled session's repeat loses one turn at most, even behind a dead listener's pipe" {
-  check_turns(2, 23, :drowned, :dead, are_streets_noisy: false, has_long_sessions: true)
+  check_turns(2, 23, :noisy, :dead, are_streets_noisy: false, has_long_sessions: true)
 }
 
 type RivalCount = Int where 1 <= it <= 4
@@ -118,13 +93,13 @@ test "a pipe that has waited behind more urgent ones at one end keeps its place 
   is_b_busy: Bool,
 ) {
   rivals = List.filled_by(rival_count, at => "rival{at}")
-  rows = streets(8, quiet).lines().filter(row => is_b_busy or row.starts_with("a")).join("\n")
-    + rivals.map(name => "\n{name},a,{name},999,{quiet}").join("")
+  rows = streets(8, :quiet).lines().filter(row => is_b_busy or row.starts_with("a")).join("\n")
+    + rivals.map(name => "\n{name},a,{name},999,,,0,0").join("")
   with_night(rows + "\nmain,a,b,900,40,5,0,0", 16s, () => {
     _ = start_listeners(rivals.map(name => name[..]))
-    junctions = start_junctions(8, 10ms * lag_percent)
+    hubs = start_junctions(8, 10ms * lag_percent)
     var since = Clock.now()
-    expect_all_to_finish(junctions)
+    expect_all_to_finish(hubs)
     for session in sessions() {
       if session.pipe.starts_with("rival") { since = max(since, session.starts + 1s) }
     }
@@ -136,7 +111,7 @@ test "a pipe that has waited behind more urgent ones at one end keeps its place 
 // Freezes a for this long while b invites it, and returns the pipes that a then hears, in order.
 fn order_after_freeze(time: Duration) -> List<Text> {
   var order = List<Text>()
-  with_night("main,a,b,900,40,5,0,0\na0,a,a0,0,{quiet}", 1m, () => {
+  with_night("main,a,b,900,40,5,0,0\na0,a,a0,0,,,0,0", 1m, () => {
     frozen = start_listeners(["a"])[0]
     wait(500ms)
     frozen.signal(:stop)
@@ -165,24 +140,26 @@ test "however long a listener was frozen, it goes by its own view of which pipe 
   expect order_after_freeze(100ms * tenths) == ["main", "main", "a0"]
 }
 
-table Mishap | signal: unix.SignalKind {
-  killed     | :kill
-  frozen     | :stop
+// What befalls the neighbor that's waited for.
+table Fate | signal: unix.SignalKind {
+  killed   | :kill
+  frozen   | :stop
 }
 
-type MishapTenths = Int where 0 <= it <= 60
+type FateTenths = Int where 0 <= it <= 60
 
-// Sounds is never quiet, and is the most urgent at both ends until it has failed twice.
+// The pipe `main` is always spoiled by traffic, and is the most urgent at both ends until it has
+// failed twice.
 test "whatever befalls the neighbor that a listener waits for, its other pipes are heard in time" (
   lag_percent: LagPercent,
-  mishap: Mishap?,
-  tenths_to_mishap: MishapTenths,
+  fate: Fate?,
+  tenths_to_fate: FateTenths,
   is_clock_set_back: Bool,
 ) {
-  with_night("main,a,b,900,{noisy}\n" + streets(3, quiet), 1m, () => {
-    junctions = start_junctions(3, 10ms * lag_percent)
-    wait(100ms * tenths_to_mishap)
-    if mishap is some(what) { junctions[1].signal(what.signal) }
+  with_night("main,a,b,900,,,100,0\n" + streets(3, :quiet), 1m, () => {
+    hubs = start_junctions(3, 10ms * lag_percent)
+    wait(100ms * tenths_to_fate)
+    if fate is some(what) { hubs[1].signal(what.signal) }
     if is_clock_set_back { move_clock(-1h) }
 
     // A turn for each street and one that the clock spoils, and two for each of main's two tries.
@@ -191,12 +168,12 @@ test "whatever befalls the neighbor that a listener waits for, its other pipes a
   })
 }
 
-type Ring = List<(FewDays, Sounds, LagPercent)> where 3 <= it.size <= 6
+type Ring = List<(FewDays, Street, LagPercent)> where 3 <= it.size <= 6
 
 test "a circle of listeners that are out of step is never left standing idle" (ring: Ring) {
   var rows = ""
-  for at, (days, sounds, _) in ring {
-    rows.add("p{at},n{at},n{(at + 1) % ring.size},{days},{sounds.readings}\n")
+  for at, (days, street, _) in ring {
+    rows.add("p{at},n{at},n{(at + 1) % ring.size},{days},{street.readings}\n")
   }
 
   // That's time enough to hold the sessions one by one, after the last listener has started.
@@ -208,13 +185,13 @@ test "a circle of listeners that are out of step is never left standing idle" (r
     }
 
     expect_all_to_finish(listeners)
-    for at, (_, sounds, _) in ring { expect listed_as(sounds.heading).has("p{at}") }
+    for at, (_, street, _) in ring { expect listed_as(street.heading).has("p{at}") }
   })
 }
 
 test "a listener gives its partner a moment to save a leak, and goes on without it after that" {
   (freeze, next) = each((200ms, "main"), (5s, "old"))
-  with_night("main,a,b,0,40,5,0,0\nold,a,c,90,{quiet}", 1m, () => {
+  with_night("main,a,b,0,40,5,0,0\nold,a,c,90,,,0,0", 1m, () => {
     ends = start_listeners(["a", "b"])
     wait(1s)
     _ = start_listeners(["c"])
@@ -230,7 +207,7 @@ test "a listener gives its partner a moment to save a leak, and goes on without 
 }
 
 test "nobody invites a listener that's standing idle for a more urgent pipe" {
-  with_night("main,a,b,900,{quiet}\n" + streets(2, quiet), 1m, session_length: 8s, () => {
+  with_night("main,a,b,900,,,0,0\n" + streets(2, :quiet), 1m, session_length: 8s, () => {
     _ = start_junctions(2, 5s)
     wait(600ms)  // Now b has found a in a session, which has over 4s to go.
     for _ in 0..20 {
@@ -241,7 +218,7 @@ test "nobody invites a listener that's standing idle for a more urgent pipe" {
 }
 
 test "a listener doesn't stand idle for a session that wouldn't fit before morning" {
-  with_night("main,a,b,900,{quiet}\n" + streets(2, quiet), 3200ms, () => {
+  with_night("main,a,b,900,,,0,0\n" + streets(2, :quiet), 3200ms, () => {
     expect_all_to_finish(start_junctions(2, 600ms))
     expect listed_as("Clear") == ["a0", "a1", "b0"]
   })

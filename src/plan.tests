@@ -6,26 +6,32 @@ with scenarios
 
 const mill_lane = "mill-lane,mill,church,120,62,7,0,0"
 
-// A plan whose one pipe was found suspect on an earlier night.
+// A plan whose one pipe was found suspect on an earlier night. It's written out, since a Plan can't
+// hold every figure that damage can leave.
+const plan_template = `
+  {
+    "pipes": [{
+      "name": "mill-lane", "from": "mill", "to": "church", "days_overdue": 121,
+      "leak_at": 62, "leak_size": 7, "traffic": 0, "taps": 0
+    }],
+    "morning": "2020-01-08T05:00:00Z", "session_length": 500, "seed": 1,
+    "night_number": NIGHT_NUMBER,
+    "pasts": {"mill-lane": {
+      "attempts": [
+        {"number": 1, "finding": {"leak": {"place": 61, "strength": FIRST}}},
+        {"number": 2, "finding": {"leak": {"place": 63, "strength": SECOND}}}
+      ],
+      "highest_number": 2, "last_heard": LAST_HEARD, "figure_on_map": 120
+    }}
+  }
+  `
+
 fn saved_plan(first: Int, second: Int, last_heard: Int, night_number: Int) -> Text {
-  pipe = `{"name":"mill-lane","from":"mill","to":"church","days_overdue":121,`
-    + `"leak_at":62,"leak_size":7,"traffic":0,"taps":0}`
-  attempts = `{"number":1,"finding":{"leak":{"place":61,"strength":`
-    + "{first}"
-    + `}}},`
-    + `{"number":2,"finding":{"leak":{"place":63,"strength":`
-    + "{second}"
-    + `}}}`
-  `{"pipes":[`
-    + pipe
-    + `],"morning":"2020-01-08T05:00:00Z","session_length":500,"seed":1,`
-    + `"night_number":`
-    + "{night_number}"
-    + `,"pasts":{"mill-lane":{"attempts":[`
-    + attempts
-    + `],"highest_number":2,"last_heard":`
-    + "{last_heard}"
-    + `,"figure_on_map":120}}}`
+  plan_template
+    .replace("FIRST", "{first}")
+    .replace("SECOND", "{second}")
+    .replace("LAST_HEARD", "{last_heard}")
+    .replace("NIGHT_NUMBER", "{night_number}")
 }
 
 const commands: List<Text> = [

@@ -36,13 +36,13 @@ fn suffer(loss: Loss) {
 }
 
 type Losses = List<Loss> where 1 <= it.size <= 3
-type Tenths = Int where 1 <= it <= 30
+type TenthsAroundLoss = Int where 1 <= it <= 30
 
 test "whatever files a listener loses, it has one session at a time, and finishes or says why not" (
   losses: Losses,
-  tenths_in: Tenths,
+  tenths_in: TenthsAroundLoss,
   frozen: Who?,
-  tenths_frozen: Tenths,
+  tenths_frozen: TenthsAroundLoss,
 ) {
   with_night(two_leaks, 2m, () => {
     firsts = start_listeners(["a", "b", "c"])

@@ -13,24 +13,24 @@ const sound_town = "p,a,b,1,,,0,0"
 const leaky_town = "q,a,b,9,,,0,0\np,a,b,1,50,9,0,0"
 
 // Each of these makes room for a new night at `tonight`. The old one is then in old/, or is gone.
-table Mishap | keeps_folder: Bool {
-  deleted    | false
-  emptied    | false
-  moved      | true
-  moved_out  | false  // The folder stays, and what's in it is moved.
-  relinked   | true
+table Replacement | keeps_folder: Bool {
+  deleted         | false
+  emptied         | false
+  moved           | true
+  moved_out       | false  // The folder stays, and what's in it is moved.
+  relinked        | true
 }
 
-fn plan_old_night(mishap: Mishap) {
-  folder = if mishap is :relinked { "old" } else { "tonight" }
+fn plan_old_night(how: Replacement) {
+  folder = if how is :relinked { "old" } else { "tonight" }
   expect run_command("plan map.csv {folder} --session 2s").exit_code == 0
-  if mishap is :relinked {
+  if how is :relinked {
     main_host().run_function(() => file_details.make_symlink("old", "tonight"))
   }
 }
 
-fn replace_night(mishap: Mishap, rows: Str) {
-  main_host().run_function(() => match mishap {
+fn replace_night(how: Replacement, rows: Str) {
+  main_host().run_function(() => match how {
     :deleted => io.remove_tree("tonight")
     :emptied => for name in io.list_names("tonight") { io.remove_tree("tonight/{name}") }
     :moved => io.rename("tonight", "old")
@@ -50,9 +50,9 @@ fn replace_night(mishap: Mishap, rows: Str) {
 }
 
 // It finishes its own night if it still has that, and otherwise says why not and reports nothing.
-fn expect_own_ending(old_run: HostProcess, mishap: Mishap) {
+fn expect_own_ending(old_run: HostProcess, how: Replacement) {
   exit_code = old_run.wait_for_exit(2m)
-  if mishap.keeps_folder {
+  if how.keeps_folder {
     expect exit_code == 0 and old_run.stdout().ends_with("Clear:\n  p\n")
     expect old_run.stdout() == run_command("report old").stdout
   } else {
@@ -62,34 +62,34 @@ fn expect_own_ending(old_run: HostProcess, mishap: Mishap) {
 }
 
 test "a leaking pipe isn't called clear by the sessions of the night that was replaced" {
-  mishap = each(Mishap.all)
+  how = each(Replacement.all)
   with_map(sound_town, () => {
-    plan_old_night(mishap)
+    plan_old_night(how)
     old_run = start_command("run tonight")
     wait(1500ms)
-    replace_night(mishap, leaky_town)
+    replace_night(how, leaky_town)
     outcome = run_command("run tonight")
     expect outcome.stdout.contains("% of the way from a to b  sessions 1 and 2\n")
     expect outcome.exit_code == 0 and outcome.stdout.ends_with("Clear:\n  q\n")
-    expect_own_ending(old_run, mishap)
+    expect_own_ending(old_run, how)
   })
 }
 
-type Tenths = Int where 1 <= it <= 29  // The old night's one session ends after 3 seconds.
+type TenthsIntoNight = Int where 1 <= it <= 29  // The old night's one session ends after 3 seconds.
 
 test "however and whenever a night is replaced, the new one goes as if there had been no other" (
-  mishap: Mishap,
-  tenths_in: Tenths,
+  how: Replacement,
+  tenths_in: TenthsIntoNight,
   has_same_map: Bool,
 ) {
   rows = if has_same_map { sound_town } else { leaky_town }
   with_map(sound_town, () => {
-    plan_old_night(mishap)
+    plan_old_night(how)
     old_run = start_command("run tonight")
     wait(100ms * tenths_in)
-    replace_night(mishap, rows)
+    replace_night(how, rows)
     outcome = run_command("run tonight")
-    expect_own_ending(old_run, mishap)
+    expect_own_ending(old_run, how)
 
     _ = run_command("plan map.csv alone --session 2s")
     alone = run_command("run alone")
@@ -103,9 +103,9 @@ fn is_untouched(folder: Str) -> Bool {
 }
 
 test "whichever file a listener is about to use when its night is replaced, it spares the new one" {
-  (mishap, operation) = (each(Mishap.emptied, Mishap.relinked), each(1..=400))
+  (how, operation) = (each(Replacement.emptied, Replacement.relinked), each(1..=400))
   with_map(sound_town, () => {
-    plan_old_night(mishap)
+    plan_old_night(how)
     first = start_command("listen tonight a")
     wait(1s)
     second = start_command("listen tonight b")
@@ -114,12 +114,12 @@ test "whichever file a listener is about to use when its night is replaced, it s
       operation,
       1m,
       () => [first.wait_for_exit(2m), second.wait_for_exit(2m)],
-      _ => replace_night(mishap, sound_town),
+      _ => replace_night(how, sound_town),
     )
 
     if operation == 400 { expect replaced is none }  // So no operation was left out.
     if replaced is not none {
-      expect is_untouched(if mishap is :relinked { "new" } else { "tonight" })
+      expect is_untouched(if how is :relinked { "new" } else { "tonight" })
     }
   })
 }

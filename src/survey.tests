@@ -332,11 +332,11 @@ test "a session that a frozen listener saves after morning isn't lost" {
   })
 }
 
-type Tenths = Int where 1 <= it <= 50
+type TenthsAroundFreeze = Int where 1 <= it <= 50
 
 test "whenever a listener is frozen and a night is planned, no session is left out of it" (
-  tenths_to_freeze: Tenths,
-  tenths_to_plan: Tenths,
+  tenths_to_freeze: TenthsAroundFreeze,
+  tenths_to_plan: TenthsAroundFreeze,
   is_lock_removed: Bool,
 ) {
   with_night("ab,a,b,0,40,5,0,0", 3300ms, () => {

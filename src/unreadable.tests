@@ -80,10 +80,10 @@ table Victim  | pipe: Str       | file: Str {
   quiet       | "church-street" | "1.market.recording"
 }
 
-type Mishaps = List<(Victim, Obstacle)> where 1 <= it.size <= 3
+type Obstructions = List<(Victim, Obstacle)> where 1 <= it.size <= 3
 
 test "a night goes the same whether recordings can't be read or are damaged, but for --after" (
-  mishaps: Mishaps,
+  obstructions: Obstructions,
 ) {
   with_map(town, () => {
     for night in ["unreadable", "damaged"] {
@@ -91,7 +91,7 @@ test "a night goes the same whether recordings can't be read or are damaged, but
       _ = run_command("run {night}")
     }
 
-    for (victim, obstacle) in mishaps {
+    for (victim, obstacle) in obstructions {
       obstruct("unreadable/pipes/{victim.pipe}/{victim.file}", obstacle)
       write_file("damaged/pipes/{victim.pipe}/{victim.file}", "\{")
     }
@@ -100,7 +100,7 @@ test "a night goes the same whether recordings can't be read or are damaged, but
     for (command, mentions) in [("report", 1), ("run", 3)] {
       outcome = run_command("{command} unreadable")
       expect outcome.exit_code == 0 and outcome.stdout == run_command("{command} damaged").stdout
-      for (victim, _) in mishaps {
+      for (victim, _) in obstructions {
         expect outcome.stderr.count("{victim.pipe}/{victim.file}") == mentions
       }
     }
