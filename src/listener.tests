@@ -1,9 +1,9 @@
 // Each listener here is a process of its own, on one simulated disk.
 import sim
-import server/scenarios { CommandResult, move_clock, run_command, wait }
+import server/scenarios { move_clock, run_command, wait }
 import ./made_up { triangle }
 import ./scene {
-  expect_all_to_finish, files_ending_in, listed_as, sessions, start_listeners, with_night,
+  expect_all_to_finish, files_ending_in, listed_as, refusal, sessions, start_listeners, with_night,
 }
 
 with scenarios
@@ -110,15 +110,11 @@ test "the longest names still fit in the names of files" {
 
 test "a listener has to be on the map, and can't run twice" {
   with_night(triangle, 1m, () => {
-    expect run_command("listen night z")
-      == CommandResult { exit_code: 1, stderr: "pairs: no pipe on the map ends at z\n" }
+    expect run_command("listen night z") == refusal("no pipe on the map ends at z")
 
     _ = start_listeners(["a"])
     wait(1s)
-    expect run_command("listen night a") == CommandResult {
-      exit_code: 1,
-      stderr: "pairs: another process is already listening as a\n",
-    }
+    expect run_command("listen night a") == refusal("another process is already listening as a")
   })
 }
 

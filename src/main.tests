@@ -3,14 +3,10 @@ import json
 import server/scenarios { CommandResult, read_file, run_command, wait, write_file }
 import ./evidence { Recording }
 import ./made_up { watertight }
-import ./scene { listed_as, start_listeners, with_map, with_night }
+import ./scene { listed_as, refusal, start_listeners, with_map, with_night }
 import ./sound
 
 with scenarios
-
-fn refusal(message: Str) -> CommandResult {
-  CommandResult { exit_code: 1, stderr: "pairs: {message}\n" }
-}
 
 test "a night is planned once, in a folder of its own" {
   with_map("high,mill,inn,0,,,0,0", () => {

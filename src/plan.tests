@@ -1,6 +1,6 @@
 // Plans that were damaged after they were saved.
 import server/scenarios { read_file, run_command, start_command, wait, write_file }
-import ./scene { files_in, with_map }
+import ./scene { files_in, refusal, with_map }
 
 with scenarios
 
@@ -56,6 +56,15 @@ const largest = Int.max_value()
 
 test "every command refuses a plan with the largest strength or last_heard" {
   expect_damage(each(saved_plan(largest, largest, 1, 2), saved_plan(80, 82, largest, 2)))
+}
+
+test "no night can go on from one with the largest number" {
+  with_map(mill_lane, () => {
+    write_file("last/plan.json", saved_plan(80, 82, 1, largest))
+    expect run_command("plan map.csv next --after last")
+      == refusal(`"last" is damaged: no night can have its number`)
+    expect files_in("next").is_empty()
+  })
 }
 
 test "a strength of 100 that was heard on night 1 is sound" {

@@ -1,6 +1,8 @@
 // Helpers for tests that run the real main on a simulated machine, with its night in night/.
 import json
-import server/scenarios { HostProcess, main_host, run_command, start_command, write_file }
+import server/scenarios {
+  CommandResult, HostProcess, main_host, run_command, start_command, write_file,
+}
 import ./evidence { Recording, Session }
 import ./invitations { Invitation }
 import ./made_up { header }
@@ -35,6 +37,11 @@ pub fn output_of(command: Str) -> Text {
   outcome = run_command(command)
   expect outcome.exit_code == 0 and not outcome.stderr.contains("left behind")
   outcome.stdout
+}
+
+// How a command ends if it fails with this message.
+pub fn refusal(message: Str) -> CommandResult {
+  CommandResult { exit_code: 1, stderr: "pairs: {message}\n" }
 }
 
 // Writes the files that the pipe's listeners would, in the night that has this folder.

@@ -5,8 +5,8 @@ import server/scenarios {
 }
 import ./made_up { header }
 import ./scene {
-  expect_all_to_finish, files_in, listed_as, output_of, sessions, start_listeners, with_map,
-  with_night,
+  expect_all_to_finish, files_in, listed_as, output_of, refusal, sessions, start_listeners,
+  with_map, with_night,
 }
 
 with scenarios
@@ -300,10 +300,8 @@ test "nothing is planned while a listener runs, even frozen or sitting out" {
       else => {}
     }
 
-    expect run_command("plan map.csv next --after night") == CommandResult {
-      exit_code: 1,
-      stderr: "pairs: can't go on from night: b is still listening\n",
-    }
+    expect run_command("plan map.csv next --after night")
+      == refusal("can't go on from night: b is still listening")
 
     expect read_file("next/plan.json") is none
     listener.signal(:kill)
@@ -320,10 +318,8 @@ test "a session that a frozen listener saves after morning isn't lost" {
     wait(sessions()[1].starts + 1850ms - Clock.now())
     listeners[1].signal(:stop)
     wait(morning + 100ms - Clock.now())
-    expect run_command("plan map.csv next --after night") == CommandResult {
-      exit_code: 1,
-      stderr: "pairs: can't go on from night: b is still listening\n",
-    }
+    expect run_command("plan map.csv next --after night")
+      == refusal("can't go on from night: b is still listening")
 
     expect read_file("next/plan.json") is none
     listeners[1].signal(:cont)
@@ -386,10 +382,8 @@ test "the new night can't be in the earlier one's folder" {
   after_a_night("ab,a,b,0,,,0,0", () => {
     before = files_in("first")
     folder = each("first", "first/next", "./first/pipes/next")
-    expect run_command("plan map.csv {folder} --after first") == CommandResult {
-      exit_code: 1,
-      stderr: "pairs: the new night's folder has to be outside first\n",
-    }
+    expect run_command("plan map.csv {folder} --after first")
+      == refusal("the new night's folder has to be outside first")
 
     expect files_in("first") == before
   })

@@ -1,9 +1,9 @@
 // A survey of three nights, the first of which was planned before there was an --after.
 import json
-import server/scenarios { CommandResult, read_file, run_command, write_file }
+import server/scenarios { read_file, run_command, write_file }
 import ./made_up { header }
 import ./plan { Plan }
-import ./scene { output_of, with_map, write_recordings }
+import ./scene { output_of, refusal, with_map, write_recordings }
 
 with scenarios
 
@@ -140,7 +140,7 @@ test "a survey goes on from a night that an older release planned" {
     check_wednesday()
 
     expect run_command("plan wed.csv thu --after wed --mended bc --mended nosuch")
-      == CommandResult { exit_code: 1, stderr: "pairs: mended, but not on the map: nosuch\n" }
+      == refusal("mended, but not on the map: nosuch")
     wrong = run_command("plan wed.csv fri --keep 3")
     expect wrong.exit_code == 2 and wrong.stdout == ""
     expect read_file("thu/plan.json") is none and read_file("fri/plan.json") is none
