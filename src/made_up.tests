@@ -10,6 +10,9 @@ pub const watertight = Pipe { name: "high", from: "mill", to: "inn", days_overdu
 // The rows for the smallest circle of listeners. Only ab leaks.
 pub const triangle = "ab,a,b,0,40,5,0,0\nbc,b,c,0,,,0,0\nca,c,a,0,,,0,0"
 
+// The rows for a pipe that ends up suspect, one that ends up clear, and one that stays unheard.
+pub const three_kinds = "leaky,a,b,0,40,5,0,0\nquiet,c,d,0,,,0,0\nnoisy,e,f,9,,,100,0"
+
 pub type FewDays = Int where 0 <= it <= 2  // So that pipes often tie.
 
 // What one end would save, in a night with the usual seed.

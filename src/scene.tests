@@ -32,6 +32,15 @@ pub fn with_night(rows: Str, length: Duration, scene: fn(), session_length: Dura
   })
 }
 
+// Runs a scene after a first night with this map, which is in first/.
+pub fn after_a_night(rows: Str, scene: fn()) {
+  with_map(rows, () => {
+    _ = output_of("plan map.csv first --night 10s")
+    _ = output_of("run first")
+    scene()
+  })
+}
+
 // Runs a command that has to succeed, and leave no leak behind.
 pub fn output_of(command: Str) -> Text {
   outcome = run_command(command)
