@@ -2,7 +2,6 @@
 """Kills, freezes and duplicates real listeners at random, and then lets them finish the night."""
 import random
 import signal
-import subprocess
 import time
 
 import nights
@@ -11,7 +10,7 @@ SESSION_MS = 300
 
 
 def start(name):
-    return subprocess.Popen([nights.PROGRAM, "listen", "night", name], stderr=subprocess.PIPE, text=True)
+    return nights.start("listen", "night", name)
 
 
 def finish(process):
@@ -19,7 +18,8 @@ def finish(process):
 
 
 pipes = nights.torus(4)
-nights.plan(pipes, SESSION_MS, traffic=25)
+nights.write_map(nights.rows_for(pipes, traffic=25))
+nights.plan("night", "--session", f"{SESSION_MS}ms", "--night", "4m")
 names = sorted({end for pipe in pipes for end in pipe.ends})
 listeners = {name: start(name) for name in names}
 copies = []

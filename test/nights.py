@@ -3,12 +3,49 @@ import json
 import os
 import re
 import subprocess
+import time
 from collections import defaultdict, namedtuple
 from datetime import datetime, timedelta
 from pathlib import Path
 
 PROGRAM = os.environ["PROGRAM"]
+HEADER = "pipe,from,to,days_overdue,leak_at,leak_size,traffic,taps"
 Pipe = namedtuple("Pipe", "name ends leak_at")
+
+
+def pairs(*words, timeout=120):
+    """Runs a command to its end, whether or not it succeeds."""
+    return subprocess.run([PROGRAM, *words], capture_output=True, text=True, timeout=timeout)
+
+
+def start(*words):
+    return subprocess.Popen([PROGRAM, *words], stdout=subprocess.PIPE, stderr=subprocess.PIPE, text=True)
+
+
+def succeed(*words, timeout=120):
+    outcome = pairs(*words, timeout=timeout)
+    assert outcome.returncode == 0, (words, outcome.stderr[-2000:])
+    return outcome
+
+
+def plan(folder, *options, map_file="map.csv"):
+    return succeed("plan", map_file, folder, *options)
+
+
+def run(folder):
+    """Runs a night to its end, which its own morning limits."""
+    return succeed("run", folder, timeout=None)
+
+
+def wait_until(is_done, what):
+    deadline = time.monotonic() + 30
+    while not is_done():
+        assert time.monotonic() < deadline, f"gave up waiting until {what}"
+        time.sleep(0.01)
+
+
+def card_of(folder, listener):
+    return Path(folder, "listeners", f"{listener}.free")
 
 
 def torus(side):
@@ -23,23 +60,19 @@ def torus(side):
     return pipes
 
 
-def write_map(pipes, traffic):
-    rows = ["pipe,from,to,days_overdue,leak_at,leak_size,traffic,taps"]
+def rows_for(pipes, traffic):
     for pipe in pipes:
         leak = "," if pipe.leak_at is None else f"{pipe.leak_at},3"
-        rows.append(f"{pipe.name},{pipe.ends[0]},{pipe.ends[1]},0,{leak},{traffic},0")
-    Path("map.csv").write_text("\n".join(rows))
+        yield f"{pipe.name},{pipe.ends[0]},{pipe.ends[1]},0,{leak},{traffic},0"
 
 
-def plan(pipes, session_ms, traffic):
-    write_map(pipes, traffic)
-    settings = ["--session", f"{session_ms}ms", "--night", "4m"]
-    subprocess.run([PROGRAM, "plan", "map.csv", "night", *settings], check=True)
+def write_map(rows, map_file="map.csv"):
+    Path(map_file).write_text("\n".join([HEADER, *rows]))
 
 
 def read_report(folder="night"):
     """Returns the pipes in each section, by its title as far as a comma."""
-    report = subprocess.run([PROGRAM, "report", folder], check=True, capture_output=True, text=True)
+    report = succeed("report", folder)
     sections = {}
     for section in report.stdout.split("\n\n"):
         title, *rows = section.splitlines()

@@ -2,63 +2,48 @@
 """Replaces running nights and removes their locks, since the real kernel decides what follows."""
 import shutil
 import signal
-import subprocess
-import time
 from concurrent.futures import ThreadPoolExecutor
 from pathlib import Path
 
 import nights
 
-HEADER = "pipe,from,to,days_overdue,leak_at,leak_size,traffic,taps\n"
-Path("old.csv").write_text(HEADER + "p,a,b,1,,,0,0\n")
-Path("new.csv").write_text(HEADER + "q,a,b,9,,,0,0\np,a,b,1,50,9,0,0\n")
-
-
-def pairs(*words):
-    return subprocess.run([nights.PROGRAM, *words], capture_output=True, text=True, timeout=120)
-
-
-def start(*words):
-    command = [nights.PROGRAM, *words]
-    return subprocess.Popen(command, stdout=subprocess.PIPE, stderr=subprocess.PIPE, text=True)
-
-
-def plan(town, folder):
-    assert pairs("plan", town, folder, "--session", "2s").returncode == 0
+SESSION = ["--session", "2s"]
+nights.write_map(["p,a,b,1,,,0,0"], "old.csv")
+nights.write_map(["q,a,b,9,,,0,0", "p,a,b,1,50,9,0,0"], "new.csv")
 
 
 def wait_for_session(folder):
     """Waits until both ends have said that they're in it, after which they write nothing for a while."""
-    cards = [folder / "listeners" / f"{name}.free" for name in "ab"]
-    deadline = time.monotonic() + 30
-    while not all(card.exists() and "in_session" in card.read_text() for card in cards):
-        assert time.monotonic() < deadline, "no session began"
-        time.sleep(0.01)
+    cards = [nights.card_of(folder, name) for name in "ab"]
+    nights.wait_until(
+        lambda: all(card.exists() and "in_session" in card.read_text() for card in cards),
+        "a session begins",
+    )
 
 
-def replace(mishap):
-    tonight, old = Path(mishap, "tonight"), Path(mishap, "old")
-    plan("old.csv", old if mishap == "relinked" else tonight)
-    if mishap == "relinked":
+def replace(how):
+    tonight, old = Path(how, "tonight"), Path(how, "old")
+    nights.plan(old if how == "relinked" else tonight, *SESSION, map_file="old.csv")
+    if how == "relinked":
         tonight.symlink_to("old")
-    old_run = start("run", tonight)
+    old_run = nights.start("run", tonight)
     try:
         wait_for_session(tonight)
-        if mishap == "deleted":
+        if how == "deleted":
             shutil.rmtree(tonight)
-        elif mishap == "emptied":
+        elif how == "emptied":
             (tonight / "plan.json").unlink()
             for subfolder in list(tonight.iterdir()):
                 shutil.rmtree(subfolder)
-        elif mishap == "moved":
+        elif how == "moved":
             tonight.rename(old)
         else:
-            Path(mishap, "new").mkdir()
+            Path(how, "new").mkdir()
             tonight.unlink()
             tonight.symlink_to("new")
 
-        plan("new.csv", tonight)
-        new_run = pairs("run", tonight)
+        nights.plan(tonight, *SESSION, map_file="new.csv")
+        new_run = nights.pairs("run", tonight)
         report, log = old_run.communicate(timeout=120)
     finally:
         old_run.kill()
@@ -73,16 +58,16 @@ def replace(mishap):
 
 def remove_locks():
     folder = Path("unlocked")
-    plan("new.csv", folder)
-    firsts = [start("listen", folder, name) for name in "ab"]
+    nights.plan(folder, *SESSION, map_file="new.csv")
+    firsts = [nights.start("listen", folder, name) for name in "ab"]
     try:
         wait_for_session(folder)
         firsts[0].send_signal(signal.SIGSTOP)
         for lock in list(folder.glob("listeners/*.lock")):
             lock.unlink()
-        second = pairs("run", folder)
+        second = nights.pairs("run", folder)
         assert second.returncode == 1 and second.stderr.count("already listening") == 2, second
-        refused = pairs("plan", "new.csv", "next", "--after", folder)
+        refused = nights.pairs("plan", "new.csv", "next", "--after", folder)
         assert refused.returncode == 1 and "a is still listening" in refused.stderr, refused
         firsts[0].send_signal(signal.SIGCONT)
         assert [first.wait(timeout=120) for first in firsts] == [0, 0]
@@ -92,10 +77,11 @@ def remove_locks():
 
     # Now that it has stopped, a copy is as good as the night itself.
     shutil.copytree(folder, "copied")
-    assert "1 suspect, 0 unconfirmed, 0 unheard" in pairs("plan", "new.csv", "next", "--after", "copied").stdout
+    planned = nights.plan("next", "--after", "copied", map_file="new.csv")
+    assert "1 suspect, 0 unconfirmed, 0 unheard" in planned.stdout, planned
 
 
 with ThreadPoolExecutor(5) as pool:
-    jobs = [pool.submit(replace, mishap) for mishap in ["deleted", "emptied", "moved", "relinked"]]
+    jobs = [pool.submit(replace, how) for how in ["deleted", "emptied", "moved", "relinked"]]
     for job in jobs + [pool.submit(remove_locks)]:
         job.result()

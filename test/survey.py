@@ -5,24 +5,14 @@ Some of its rows flip each night, some on just one, and some never.
 """
 import re
 import shutil
-import subprocess
-import time
 from pathlib import Path
 
 import nights
 
+SESSION = ["--session", "500ms"]
+
 pipes = nights.torus(12)
-nights.write_map(pipes, traffic=20)
-
-
-def plan(folder, *options):
-    command = [nights.PROGRAM, "plan", "map.csv", folder, "--session", "500ms", *options]
-    return subprocess.run(command, capture_output=True, text=True)
-
-
-def run(folder):
-    night = subprocess.run([nights.PROGRAM, "run", folder], capture_output=True, text=True)
-    assert night.returncode == 0, night.stderr[-2000:]
+nights.write_map(nights.rows_for(pipes, traffic=20))
 
 
 def sessions(folder):
@@ -40,7 +30,7 @@ def flipped(pipe):
 
 def check_places(folder):
     """Each leak is within a reading's 1% of where tonight's map has it, from tonight's `from`."""
-    report = subprocess.check_output([nights.PROGRAM, "report", folder], text=True)
+    report = nights.succeed("report", folder).stdout
     rows = re.findall(r"(\S+) +strength \d+ +(\d+)% of the way from (\S+) to (\S+)", report)
     assert len(rows) == report.count("strength")
     by_name = {pipe.name: pipe for pipe in pipes}
@@ -49,19 +39,19 @@ def check_places(folder):
         assert tuple(ends) == pipe.ends and abs(int(place) - pipe.leak_at) <= 1, (pipe, place, ends)
 
 
-assert plan("n1", "--night", "3s").returncode == 0
-run("n1")
+nights.plan("n1", *SESSION, "--night", "3s")
+nights.run("n1")
 held = sessions("n1")
 for earlier, folder, length, flip_every in [("n1", "n2", "3s", 2), ("n2", "n3", "4m", 3)]:
     before = members(earlier)
     pipes = [flipped(pipe) if row % flip_every == 0 else pipe for row, pipe in enumerate(pipes)]
-    nights.write_map(pipes, traffic=20)
-    planned = plan(folder, "--after", earlier, "--night", length)
-    assert planned.returncode == 0 and planned.stderr == "", planned
+    nights.write_map(nights.rows_for(pipes, traffic=20))
+    planned = nights.plan(folder, *SESSION, "--after", earlier, "--night", length)
+    assert planned.stderr == "", planned
     shutil.rmtree(earlier)
     assert members(folder) == before
 
-    run(folder)
+    nights.run(folder)
     check_places(folder)
     tonights = sessions(folder)
     assert not tonights & held, "a session's number was used again"
@@ -73,17 +63,18 @@ assert last["Suspect"] == {pipe.name for pipe in pipes if pipe.leak_at is not No
 assert last["Clear"] == {pipe.name for pipe in pipes if pipe.leak_at is None}, last
 
 # This listener has a mended pipe, and waits for its neighbor until morning.
-assert plan("n4", "--after", "n3", "--mended", "p0", "--night", "4m").returncode == 0
-listener = subprocess.Popen([nights.PROGRAM, "listen", "n4", pipes[0].ends[0]])
+nights.plan("n4", *SESSION, "--after", "n3", "--mended", "p0", "--night", "4m")
+name = pipes[0].ends[0]
+listener = nights.start("listen", "n4", name)
 try:
-    while not list(Path("n4").glob("listeners/*.free")):
-        assert listener.poll() is None
-        time.sleep(0.01)
-    refused = plan("n5", "--after", "n4")
+    nights.wait_until(nights.card_of("n4", name).exists, "the listener is up")
+    assert listener.poll() is None
+    refused = nights.pairs("plan", "map.csv", "n5", "--after", "n4")
     assert refused.returncode == 1 and "is still listening" in refused.stderr, refused
     assert not Path("n5").exists()
 finally:
     listener.kill()
     listener.wait()
 
-assert plan("n5", "--after", "n4").returncode == 0 and members("n5")["Unheard"] == {"p0"}
+nights.plan("n5", "--after", "n4")
+assert members("n5")["Unheard"] == {"p0"}
