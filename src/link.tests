@@ -97,7 +97,7 @@ test "a neighbor is waited for only if a notice and a session still fit afterwar
   expect is_waited_for(:in_session(Clock.now() + 1s, [0]), night_length) == is_worth_it
 }
 
-test "a damaged invitation is ignored, and doesn't hide a sound one" {
+test "a damaged invitation is ignored, and doesn't hide an intact one" {
   tonight = new_night(1h)
   own = mills_link(tonight)
   intact = from_inn(Clock.now() + 500ms)

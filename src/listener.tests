@@ -8,7 +8,7 @@ import ./scene {
 
 with scenarios
 
-test "a leak takes two sessions, and a sound pipe one" {
+test "a leak takes two sessions, and a watertight pipe one" {
   with_night(triangle, 1m, () => {
     expect_all_to_finish(start_listeners(["a", "b", "c"]))
     expect listed_as("Suspect") == ["ab"] and listed_as("Clear") == ["bc", "ca"]

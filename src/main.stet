@@ -6,7 +6,7 @@ import system
 import ./crew
 import ./evidence
 import ./listener
-import ./night { Night, Unsound }
+import ./night { Night, ImpossibleFigure }
 import ./pipe_folder { IfUnreadable, PipeFolder }
 import ./plan { Plan, SessionLength }
 import ./report { History }
@@ -21,12 +21,12 @@ type Command =
   | report(folder: cli.File)                            // list the suspect and unheard pipes
 
 data PlanOptions {
-  night: NightLength = 1m,      // how long from now until morning
-  session: SessionLength = 1s,  // how long each session lasts
-  seed: Int = 1,                // chooses the made-up readings
-  after: cli.File?,             // go on from the night in this folder
-  keep: NightCount?,            // hear a clear pipe again after more than N nights (7 by default)
-  mended: List<Text>,           // forget this pipe's sessions
+  night_length: NightLength = 1m,  // how long from now until morning
+  session_length: SessionLength = 1s,  // how long each session lasts
+  seed: Int = 1,  // chooses the made-up readings
+  after: cli.File?,  // go on from the night in this folder
+  keep: NightCount?,  // hear a clear pipe again after more than N nights (7 by default)
+  mended: List<Text>,  // forget this pipe's sessions
 }
   where after is not none or (keep is none and mended.is_empty()),
     "--keep and --mended need --after"
@@ -38,8 +38,8 @@ type NightLength = Duration where it > 0s, "must be more than 0s"
 Command is cli.Cli
 
 PlanOptions is cli.Cli {
-  night as "--night DURATION"
-  session as "--session DURATION"
+  night_length as "--night DURATION"
+  session_length as "--session DURATION"
   after as "--after EARLIER"
   keep as "--keep N"
   mended as "--mended PIPE"
@@ -55,12 +55,12 @@ fn plan_night(map: Path, folder: Path, options: PlanOptions) {
 }
 
 fn first_plan(pipes: Pipes, options: PlanOptions) -> Plan {
-  morning = Clock.now() + options.night
-  Plan { pipes, morning, session_length: options.session, seed: options.seed }
+  morning = Clock.now() + options.night_length
+  Plan { pipes, morning, session_length: options.session_length, seed: options.seed }
 }
 
 fn set_up(folder: Path, plan: Plan) {
-  proved require plan.is_sound()
+  proved require plan.is_intact()
 
   night.create(folder, plan)
   pipe_count = plan.pipes.size.with_noun("pipe", "pipes")
@@ -132,7 +132,10 @@ fn plan_next_night(map: Pipes, folder: Path, earlier: Night, options: PlanOption
   next = Plan { ..first_plan(pipes, options), night_number, pasts }
 
   // If the earlier night's number is under 1, its own sessions were heard before night 1.
-  if not next.is_sound() { fail Unsound { name: earlier.folder.path.display() } }
+  if not next.is_intact() {
+    fail ImpossibleFigure { name: earlier.folder.path.display() }
+  }
+
   set_up(folder, next)
   Console.print("Night {night_number}: {report.summarize(histories)}.")
   for history in survey.leaks_left_behind(map, before) { warn_left_behind(history) }

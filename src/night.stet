@@ -19,7 +19,7 @@ import ./plan { Plan }
 import ./town { Name, Pipe }
 
 pub type Night { pub readonly folder: NightFolder, pub readonly plan: Plan }
-  claim @plan.is_sound()  // So no command works from a damaged plan.
+  claim @plan.is_intact()  // So no command works from a damaged plan.
 
 pub data NotEmpty { folder: Text }
 
@@ -29,9 +29,9 @@ NotEmpty is Shown {
   }
 }
 
-pub data Unsound { name: Text }
+pub data ImpossibleFigure { name: Text }
 
-Unsound is Shown {
+ImpossibleFigure is Shown {
   fn text(self) -> LogLine {
     "{@name} is damaged: it has a strength outside 0 to 100, or a pipe last heard before night 1"
   }
@@ -39,7 +39,7 @@ Unsound is Shown {
 
 // The folder has to be empty, or an earlier night's recordings would count toward this one.
 pub fn create(folder: Path, plan: Plan) {
-  proved require plan.is_sound()
+  proved require plan.is_intact()
 
   io.make_folders(folder)
   if not io.list_names(folder).all(name => file_trees.is_unfinished(name)) {
@@ -63,7 +63,7 @@ fn load(take folder: NightFolder) -> Night {
     fail error.other("{path.display()} is damaged: {e}")
   }
 
-  if not plan.is_sound() { fail Unsound { name: path.display() } }
+  if not plan.is_intact() { fail ImpossibleFigure { name: path.display() } }
 
   Night { folder, plan }
 }

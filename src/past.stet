@@ -20,7 +20,7 @@ fn is_in_order(attempts: [Attempt], highest_number: Int?) -> Bool {
 }
 
 // Every strength is from 0 to 100, and the pipe wasn't last heard before night 1.
-pub fn Past.is_sound(self, night_number: Int) -> Bool {
+pub fn Past.is_intact(self, night_number: Int) -> Bool {
   if @last_heard is some(nights_ago) and nights_ago >= night_number { return false }
   @attempts.all(attempt => match attempt.finding {
     some(:leak(leak)) => 0 <= leak.strength <= 100

@@ -16,7 +16,7 @@ import ./past { Past }
 import ./town { End, Pipe }
 
 pub type PipeFolder {
-  night: read NightFolder,
+  night_folder: read NightFolder,
   pub readonly pipe: Pipe,
   pub readonly past: Past,
   // The sessions that have a finding, which never changes again.
@@ -26,16 +26,16 @@ pub type PipeFolder {
 }
   claim every number, attempt in @judged { attempt.number == number }
 
-pub fn PipeFolder.new(night: NightFolder, pipe: Pipe, past: Past = Past {}) -> PipeFolder {
-  from night
+pub fn PipeFolder.new(night_folder: NightFolder, pipe: Pipe, past: Past = Past {}) -> PipeFolder {
+  from night_folder
 
-  PipeFolder { night, pipe, past }
+  PipeFolder { night_folder, pipe, past }
 }
 
-pub fn PipeFolder.create(self) { @night.enter("pipes").make_folders(@pipe.name) }
+pub fn PipeFolder.create(self) { @night_folder.enter("pipes").make_folders(@pipe.name) }
 
 // It isn't kept open, since a listener may have more pipes than a process may have open files.
-fn PipeFolder.open(self) -> io.Folder { @night.enter("pipes/{@pipe.name}") }
+fn PipeFolder.open(self) -> io.Folder { @night_folder.enter("pipes/{@pipe.name}") }
 
 pub fn PipeFolder.invite(self, invitation: Invitation) -> HeldFile {
   held_file.post(@open(), @invitation_name(invitation), json.encode(invitation))

@@ -6,16 +6,17 @@ import ./night_folder
 
 with Fs, Disk, FileInfo, FileControl = FakeDisk.new(), Log = FakeLog.new()
 
-fn new_night() -> NightFolder {
+// The night's folder that a pipe's is in.
+fn new_parent() -> NightFolder {
   io.save("plan.json", "")
   io.make_folders("pipes")
   night_folder.open_to_edit(".")
 }
 
-fn new_folder(night: NightFolder, past: Past = Past {}) -> PipeFolder {
-  from night
+fn new_folder(parent: NightFolder, past: Past = Past {}) -> PipeFolder {
+  from parent
 
-  folder = PipeFolder.new(night, watertight, past)
+  folder = PipeFolder.new(parent, watertight, past)
   folder.create()
   folder
 }
@@ -30,8 +31,8 @@ fn recording(end: End) -> Recording {
 }
 
 test "an invitation that was accepted can't be withdrawn" {
-  night = new_night()
-  var folder = new_folder(night)
+  parent = new_parent()
+  var folder = new_folder(parent)
   invitation = invitation_for(1234567us)
   _held = folder.invite(invitation)
   expect folder.invitations_from(:to) == []
@@ -43,8 +44,8 @@ test "an invitation that was accepted can't be withdrawn" {
 }
 
 test "an invitation that was withdrawn can't be accepted, even once another is out" {
-  night = new_night()
-  var folder = new_folder(night)
+  parent = new_parent()
+  var folder = new_folder(parent)
   _first = folder.invite(invitation_for(1s))
   expect folder.withdraw(invitation_for(1s))
   _second = folder.invite(invitation_for(2s))
@@ -53,8 +54,8 @@ test "an invitation that was withdrawn can't be accepted, even once another is o
 }
 
 test "when a guest accepts as the host withdraws, exactly one of them succeeds" {
-  night = new_night()
-  folder = new_folder(night)
+  parent = new_parent()
+  folder = new_folder(parent)
   invitation = invitation_for(1s)
   _held = folder.invite(invitation)
   successes = simulate(only: [], () => tasks.map_index(2, task => {
@@ -65,24 +66,24 @@ test "when a guest accepts as the host withdraws, exactly one of them succeeds" 
 }
 
 test "a session's number goes to only one invitation" {
-  night = new_night()
-  folder = new_folder(night)
+  parent = new_parent()
+  folder = new_folder(parent)
   _held = (folder.invite(invitation_for(1s)), folder.invite(invitation_for(2s)))
   expect folder.accept(invitation_for(1s)) and not folder.accept(invitation_for(2s))
   expect folder.withdraw(invitation_for(2s))
 }
 
 test "a dead host's invitation is cleared away" {
-  night = new_night()
-  folder = new_folder(night)
+  parent = new_parent()
+  folder = new_folder(parent)
   _ = folder.invite(invitation_for(1s))
   expect folder.invitations_from(:from) == []
   expect io.list_names("pipes/high") == []
 }
 
 test "a session gets its finding when the second recording arrives" {
-  night = new_night()
-  var folder = new_folder(night)
+  parent = new_parent()
+  var folder = new_folder(parent)
   folder.save(recording(:from))
   expect folder.attempts() == [Attempt { number: 1, finding: none }]
   folder.save(recording(:to))
@@ -90,8 +91,8 @@ test "a session gets its finding when the second recording arrives" {
 }
 
 test "a damaged recording doesn't count, and is reported once" {
-  night = new_night()
-  var folder = new_folder(night)
+  parent = new_parent()
+  var folder = new_folder(parent)
   folder.save(recording(:from))
   io.save("pipes/high/1.inn.recording", json.encode(recording(:to)).first_bytes(900))
   for _ in 0..2 {
@@ -102,8 +103,8 @@ test "a damaged recording doesn't count, and is reported once" {
 }
 
 test "a recording that was damaged into another session's is reported too" {
-  night = new_night()
-  var folder = new_folder(night)
+  parent = new_parent()
+  var folder = new_folder(parent)
   folder.save(recording(:from))
   io.save("pipes/high/1.inn.recording", json.encode(recording(:to)).replace("high", "hugh"))
   expect folder.attempts() == [Attempt { number: 1, finding: none }]
@@ -116,8 +117,8 @@ test "a session with both recordings either counts or is reported, whichever byt
   at: EarlyByte,
   byte: u8,
 ) {
-  night = new_night()
-  var folder = new_folder(night)
+  parent = new_parent()
+  var folder = new_folder(parent)
   damaged_end = each(End.all)
   folder.save(recording(damaged_end.other()))
   var contents = json.encode(recording(damaged_end)).into_bytes()
@@ -128,15 +129,15 @@ test "a session with both recordings either counts or is reported, whichever byt
 }
 
 test "a folder that can't be listed isn't taken for one with no sessions" {
-  night = new_night()
+  parent = new_parent()
   io.save("pipes/high", "")
-  var folder = PipeFolder.new(night, watertight)
+  var folder = PipeFolder.new(parent, watertight)
   expect folder.attempts() fails io.Error { reason: :not_folder, .. }
 }
 
 test "a recording that can't be read isn't remembered as damaged" {
-  night = new_night()
-  var folder = new_folder(night)
+  parent = new_parent()
+  var folder = new_folder(parent)
   folder.save(recording(:from))
   io.make_folders("pipes/high/1.inn.recording")
   expect folder.attempts(:refuse) fails io.Error { .. }
@@ -151,8 +152,8 @@ test "a file with an earlier night's number neither counts twice, nor revives a 
   quiet = Attempt { number: 1, finding: :quiet }
   past =
     each(Past { attempts: [quiet], highest_number: 1, last_heard: 1 }, Past { highest_number: 1 })
-  night = new_night()
-  var folder = new_folder(night, past)
+  parent = new_parent()
+  var folder = new_folder(parent, past)
   for end in End.all { folder.save(recording(end)) }
   io.save("pipes/high/2.session", "")
   expect folder.attempts() == past.attempts + [Attempt { number: 2, finding: none }]

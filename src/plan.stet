@@ -20,8 +20,8 @@ pub data Plan {
 
 pub Plan is Json { is_saved = true }
 
-// Only damage makes a saved plan unsound.
-pub fn Plan.is_sound(self) -> Bool { @pasts.all((_, past) => past.is_sound(@night_number)) }
+// Whether all of its figures are possible, as they are unless it was damaged after it was saved.
+pub fn Plan.is_intact(self) -> Bool { @pasts.all((_, past) => past.is_intact(@night_number)) }
 
 // A new pipe has an empty one.
 pub fn Plan.past_of(self, pipe: Name) -> Past { @pasts.get(pipe) else Past {} }

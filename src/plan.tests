@@ -67,7 +67,7 @@ test "no night can go on from one with the largest number" {
   })
 }
 
-test "a strength of 100 that was heard on night 1 is sound" {
+test "a strength of 100 that was heard on night 1 is possible" {
   with_map(mill_lane, () => {
     write_file("night/plan.json", saved_plan(100, 100, 2, 3))
     expect run_command("report night").stdout.contains(

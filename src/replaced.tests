@@ -9,7 +9,7 @@ import ./scene { files_in, with_map }
 
 with scenarios
 
-const sound_town = "p,a,b,1,,,0,0"
+const watertight_town = "p,a,b,1,,,0,0"
 const leaky_town = "q,a,b,9,,,0,0\np,a,b,1,50,9,0,0"
 
 // Each of these makes room for a new night at `tonight`. The old one is then in old/, or is gone.
@@ -63,7 +63,7 @@ fn expect_own_ending(old_run: HostProcess, how: Replacement) {
 
 test "a leaking pipe isn't called clear by the sessions of the night that was replaced" {
   how = each(Replacement.all)
-  with_map(sound_town, () => {
+  with_map(watertight_town, () => {
     plan_old_night(how)
     old_run = start_command("run tonight")
     wait(1500ms)
@@ -82,8 +82,8 @@ test "however and whenever a night is replaced, the new one goes as if there had
   tenths_in: TenthsIntoNight,
   has_same_map: Bool,
 ) {
-  rows = if has_same_map { sound_town } else { leaky_town }
-  with_map(sound_town, () => {
+  rows = if has_same_map { watertight_town } else { leaky_town }
+  with_map(watertight_town, () => {
     plan_old_night(how)
     old_run = start_command("run tonight")
     wait(100ms * tenths_in)
@@ -104,7 +104,7 @@ fn is_untouched(folder: Str) -> Bool {
 
 test "whichever file a listener is about to use when its night is replaced, it spares the new one" {
   (how, operation) = (each(Replacement.emptied, Replacement.relinked), each(1..=400))
-  with_map(sound_town, () => {
+  with_map(watertight_town, () => {
     plan_old_night(how)
     first = start_command("listen tonight a")
     wait(1s)
@@ -114,7 +114,7 @@ test "whichever file a listener is about to use when its night is replaced, it s
       operation,
       1m,
       () => [first.wait_for_exit(2m), second.wait_for_exit(2m)],
-      _ => replace_night(how, sound_town),
+      _ => replace_night(how, watertight_town),
     )
 
     if operation == 400 { expect replaced is none }  // So no operation was left out.
@@ -125,13 +125,13 @@ test "whichever file a listener is about to use when its night is replaced, it s
 }
 
 test "a listener that `run` starts late doesn't join the night that has taken its place" {
-  with_map(sound_town, () => {
+  with_map(watertight_town, () => {
     plan_old_night(:relinked)
     dying = start_command("listen tonight a")
     wait(1s)
     old_run = start_command("run tonight")
     wait(100ms)
-    replace_night(:relinked, sound_town)
+    replace_night(:relinked, watertight_town)
     dying.signal(:kill)
     wait(100ms)
     expect run_command("run tonight").exit_code == 0
@@ -142,7 +142,7 @@ test "a listener that `run` starts late doesn't join the night that has taken it
 
 test "wherever `run` is when its night is replaced, it and all its listeners keep to one night" {
   operation = each(1..=80)
-  with_map(sound_town, () => {
+  with_map(watertight_town, () => {
     plan_old_night(:relinked)
     (outcome, _) = sim.pause_at_file_operation(
       operation,
