@@ -2,8 +2,8 @@
 import children { Children }
 import exec { any_argument }
 import tasks
+import ./duty
 import ./night { Night }
-import ./night_folder { Replaced }
 import ./town { Name }
 
 // How long after morning a listener may take to save its last recording, before it's killed.
@@ -15,9 +15,6 @@ const clock_check_interval = 1s
 // The listeners of a `run` that was just killed keep their locks for a moment, and whoever starts
 // it again can't wait for them, since they aren't its children.
 const time_to_die = 1s
-
-// Tells each listener which night it was started for, since the path may lead to another by then.
-const night_variable = "PAIRS_NIGHT_ID"
 
 // Waits for them all, and returns whether each ended as it should. They die with this process.
 pub fn run(tonight: Night) -> Bool {
@@ -58,25 +55,15 @@ pub fn run(tonight: Night) -> Bool {
 
 // If its lock can't be read, the listener is started all the same, and says what's wrong itself.
 fn is_lingering(tonight: Night, name: Name) -> Bool {
-  tonight.is_on_duty(name) catch _ { false }
+  duty.is_taken(tonight, name) catch _ { false }
 }
 
 fn start(edit crew: Children<Name>, tonight: Night, name: Name) {
   folder = tonight.folder.path
   command: Command = "/proc/self/exe listen {any_argument(folder)} {any_argument(name)}"
-  own_night = exec.any_env(night_variable, tonight.folder.id)
+  own_night = exec.any_env(night.id_variable, tonight.folder.id)
   started = exec.start(command, exec.Start { error: :inherit, settings: [own_night] })
   if not crew.add(name, started) { panic("each listener is listed once") }
-}
-
-// Opens a listener's night. If `run` started the listener, that has to be the night that `run` has.
-pub fn open_own_night(folder: Path) -> Night {
-  tonight = night.open_to_edit(folder)
-  if Env.get(night_variable) is some(id) and id != tonight.folder.id {
-    fail Replaced { folder: folder.display() }
-  }
-
-  tonight
 }
 
 fn trouble(status: exec.ExitStatus) -> LogLine? {

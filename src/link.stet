@@ -1,5 +1,6 @@
 // One listener's view of one of its pipes.
 import ./agenda { Wish }
+import ./cards
 import ./evidence { Attempt, Session }
 import ./invitations { Invitation }
 import ./night { Night }
@@ -100,7 +101,7 @@ pub fn Link.wish(edit self, tonight: Night) -> Wish? {
   // It's worth waiting only for a neighbor that's in a session, and so isn't waiting itself. That
   // session isn't long over or far from its end, and the neighbor may come to this pipe next.
   claim if succeeds and result is some(wish) and wish.worth_waiting_until is some(until) {
-    last Night.read_card(_, name, _) returned some(:in_session(ends, next_rows))
+    last cards.read(_, name, _) returned some(:in_session(ends, next_rows))
       and name == @neighbor()
       and ends == until
       and next_rows.has(@row)
@@ -119,7 +120,7 @@ pub fn Link.wish(edit self, tonight: Night) -> Wish? {
   // A neighbor saves its recording before it changes its card, so the card is read first. While
   // it's still saving, the session looks unfinished, but the pipe's rest keeps off a repeat.
   starts = Clock.now() + tonight.plan.notice()
-  neighbors_card = tonight.read_card(@neighbor(), starts)
+  neighbors_card = cards.read(tonight, @neighbor(), starts)
   attempts = @folder.attempts()
   standing = evidence.standing(attempts)
   if not standing.needs_listening() {

@@ -3,7 +3,8 @@ import json
 import sim
 import system { FakeDisk }
 import tasks
-import ./card { Card }
+import ./cards { Card }
+import ./duty
 import ./held_file
 import ./made_up { Outcome, watertight }
 import ./night
@@ -21,11 +22,11 @@ fn new_night(length: Duration, past: Past = Past {}) -> Night {
   (morning, pasts) = (Clock.now() + length, Map.of_pairs([(pipe.name, past)]))
   plan = Plan { pipes: [pipe], morning, session_length: 1s, seed: 1, night_number: 2, pasts }
   night.create("night", plan)
-  night.open_to_edit("night")
+  night.open_to_listen("night")
 }
 
 fn mills_link(tonight: Night) -> Link {
-  _ = tonight.go_on_duty("mill")
+  _ = duty.begin(tonight, "mill")
   own = copy links_of(tonight, "mill")[0]
   own.folder.create()
   own
@@ -53,7 +54,7 @@ test "neither end will have a session that ends after morning" {
   (length, fits) = each((1500ms, true), (1499ms, false))
   tonight = new_night(length)
   var own = mills_link(tonight)
-  _card = tonight.post_card("inn")
+  _card = cards.post(tonight, "inn")
   expect can_invite(edit own, tonight) == fits
 
   _held = own.folder.invite(from_inn(Clock.now() + 500ms))
@@ -64,14 +65,14 @@ test "a busy neighbor is invited if it will have time to answer, and isn't long 
   tonight = new_night(1h)
   var own = mills_link(tonight)
   (ends_in, is_invited) = each((438ms, false), (437ms, true), (-499ms, true), (-500ms, false))
-  _card = tonight.post_card("inn", :in_session(Clock.now() + ends_in, []))
+  _card = cards.post(tonight, "inn", :in_session(Clock.now() + ends_in, []))
   expect can_invite(edit own, tonight) == is_invited
 }
 
 fn is_waited_for(card: Card, night_length: Duration = 1h) -> Bool {
   tonight = new_night(night_length)
   var own = mills_link(tonight)
-  _card = tonight.post_card("inn", card)
+  _card = cards.post(tonight, "inn", card)
   own.wish(tonight)?.worth_waiting_until is not none
 }
 
@@ -140,7 +141,7 @@ fn play(edit own: Link, events: [Event]) {
 fn seconds_of_rest(events: [Event]) -> Int {
   tonight = new_night(1h)
   var own = mills_link(tonight)
-  _card = tonight.post_card("inn")
+  _card = cards.post(tonight, "inn")
   play(edit own, events)
   for seconds in 0..10 {
     if can_invite(edit own, tonight) { return seconds }
@@ -169,7 +170,7 @@ test seconds_of_rest {
 test "a resting pipe is out of reach, and is wished for only in the last session's length of that" {
   tonight = new_night(1h)
   var own = mills_link(tonight)
-  _card = tonight.post_card("inn", :in_session(Clock.now() + 2s, [0]))
+  _card = cards.post(tonight, "inn", :in_session(Clock.now() + 2s, [0]))
   play(edit own, [:spoiled, :lapse])
   _ = tasks.sleep(990ms)
   expect own.wish(tonight) is none
@@ -180,7 +181,7 @@ test "a resting pipe is out of reach, and is wished for only in the last session
 fn demotions_after(events: [Event]) -> Int? {
   tonight = new_night(1h)
   var own = mills_link(tonight)
-  _card = tonight.post_card("inn")
+  _card = cards.post(tonight, "inn")
   play(edit own, events)
   _ = tasks.sleep(1m)
   own.wish(tonight)?.invitation.demotions
@@ -198,7 +199,7 @@ test demotions_after {
 test "a pipe that's settled is neither wished for nor offered" {
   tonight = new_night(1h)
   var own = mills_link(tonight)
-  _card = tonight.post_card("inn")
+  _card = cards.post(tonight, "inn")
   play(edit own, each([Event.quiet], [:leak, :leak]))
   _held = own.folder.invite(from_inn(Clock.now() + 500ms))
   expect own.wish(tonight) is none and own.is_settled and own.offers(tonight.plan) == []
@@ -212,7 +213,7 @@ fn spoiled_sessions(count: Size) -> Past {
 test "earlier nights' setbacks neither demote a pipe nor make it rest" {
   tonight = new_night(1h, spoiled_sessions(5))
   var own = mills_link(tonight)
-  _card = tonight.post_card("inn")
+  _card = cards.post(tonight, "inn")
   expect can_invite(edit own, tonight) and own.wish(tonight)?.invitation.demotions == 0
 
   // Tonight's first setback is treated as any first one is.

@@ -4,8 +4,9 @@
 import system
 import tasks
 import ./agenda { Agenda, Wait, Wish }
-import ./card { Card }
+import ./cards { Card }
 import ./diary { Diary }
+import ./duty
 import ./evidence { Recording }
 import ./held_file { HeldFile }
 import ./invitations { Invitation }
@@ -89,11 +90,11 @@ pub fn run(tonight: Night, name: Name) {
 
   // It posts its card only once it's on duty and has sat out any earlier run. It promises nothing
   // until then, so a run that promised anything has left a card for the next one to find.
-  claim before Night.post_card(_, posted, _) { posted == name and has_sat_out(tonight.plan, name) }
+  claim before cards.post(_, posted, _) { posted == name and has_sat_out(tonight.plan, name) }
 
   // Its card says that it's in a session only for one that was agreed, and gives that session's
   // end.
-  claim before Night.post_card(_, _, card) {
+  claim before cards.post(_, _, card) {
     if card is :in_session(until, _) {
       length = tonight.plan.session_length
       (last PipeFolder.withdraw(_, sent) returned false and until == sent.session.starts + length)
@@ -102,8 +103,8 @@ pub fn run(tonight: Night, name: Name) {
     }
   }
 
-  claim before Night.has_card(_, _) { Night.go_on_duty returned _ }
-  claim before Diary.book(_, _) { Night.post_card returned _ }
+  claim before cards.exists(_, _) { duty.begin returned _ }
+  claim before Diary.book(_, _) { cards.post returned _ }
 
   // No session that it promises ends after morning, or after the sit-out of a later run would.
   claim before Diary.book(_, session) { link.is_timely(session, tonight.plan) }
@@ -123,12 +124,12 @@ pub fn run(tonight: Night, name: Name) {
 
   links = link.links_of(tonight, name)
   if links.is_empty() { fail NotOnMap { name } }
-  _duty = tonight.go_on_duty(name)
+  _duty = duty.begin(tonight, name)
   for own in links { own.folder.create() }
 
   // An earlier run may have died with an invitation out or a session under way, and its partner
   // may still be recording. Whatever it promised is over after this long.
-  if tonight.has_card(name) {
+  if cards.exists(tonight, name) {
     sit_out = tonight.plan.notice() + tonight.plan.session_length
     if not tonight.plan.has_time_for(Clock.now() + sit_out) { return }
     if not sleep_through(sit_out) { return }
@@ -140,18 +141,18 @@ pub fn run(tonight: Night, name: Name) {
     for session in own.folder.agreed_sessions() { diary.recall(session) }
   }
 
-  card_file = tonight.post_card(name)
+  card_file = cards.post(tonight, name)
   var listener = Listener { tonight, name, links, diary, card_file }
   while listener.has_work() {
-    tonight.check_card(name, listener.card_file)
+    cards.check_in_place(tonight, name, listener.card_file)
     listener.take_turn()
   }
 }
 
 // Either no earlier run left a card, or this one has slept for a notice and a session.
 spec fn has_sat_out(plan: Plan, name: Name) -> Bool {
-  Night.go_on_duty(_, name) returned _
-    and (last Night.has_card(_, name) returned false
+  duty.begin(_, name) returned _
+    and (last cards.exists(_, name) returned false
       or any sleep_through(time) returned true { time >= plan.notice() + plan.session_length })
 }
 
@@ -201,7 +202,7 @@ fn Listener.take_turn(edit self) {
   // It keeps its invitation out until a better one is picked, the guest is taken, or it lapses.
   claim before PipeFolder.withdraw(_, sent) {
     (last invitations.pick(own, _) returned some(_) and own == sent)
-      or last Night.is_free_for returned false
+      or last cards.could_accept returned false
       or Link.note_lapse called
   }
 
@@ -286,7 +287,7 @@ fn Listener.pause(self) { _ = tasks.sleep(@tonight.plan.poll_interval()) }
 
 fn Listener.show(edit self, card: Card) {
   if card == @shown { return }
-  @card_file = @tonight.post_card(@name, card)
+  @card_file = cards.post(@tonight, @name, card)
   @shown = card
 }
 
@@ -322,7 +323,7 @@ fn Listener.host(edit self, invitation: Invitation, next_rows: [Size]) {
 fn Listener.wait_for_answer(edit self, invitation: Invitation) {
   guest = copy @link_for(invitation).neighbor()
   deadline = Clock.monotonic() + @tonight.plan.notice()
-  while @tonight.is_free_for(guest, invitation)
+  while cards.could_accept(@tonight, guest, invitation)
       and invitations.pick(invitation, @offers()) is none {
     if Clock.monotonic() >= deadline {
       return @link_for(invitation).note_lapse(invitation.session.number)
@@ -359,7 +360,7 @@ fn Listener.attend(edit self, invitation: Invitation, next_rows: [Size]) {
 fn Listener.wait_for_partner(self, partner: Name, ends: Moment) {
   notice = @tonight.plan.notice()
   deadline = Clock.monotonic() + notice / 2
-  while @tonight.read_card(partner, ends) is some(:in_session(until, _)) and until == ends {
+  while cards.read(@tonight, partner, ends) is some(:in_session(until, _)) and until == ends {
     if Clock.monotonic() >= deadline { return }
     _ = tasks.sleep(notice / 64)
   }

@@ -4,6 +4,7 @@ import error
 import io
 import system
 import ./crew
+import ./duty
 import ./evidence
 import ./listener
 import ./night { Night, ImpossibleFigure }
@@ -78,7 +79,7 @@ fn refuse_if_running(earlier: Night) {
   claim if succeeds { found_none_running(earlier) }
 
   for name in town.listeners(earlier.plan.pipes) {
-    if earlier.is_on_duty(name) {
+    if duty.is_taken(earlier, name) {
       folder = earlier.folder.path
       fail error.other("can't go on from {folder.display()}: {name} is still listening")
     }
@@ -143,7 +144,7 @@ fn plan_next_night(map: Pipes, folder: Path, earlier: Night, options: PlanOption
 
 spec fn found_none_running(earlier: Night) -> Bool {
   every name in town.listeners(earlier.plan.pipes) {
-    any Night.is_on_duty(asked, who) returned false {
+    any duty.is_taken(asked, who) returned false {
       asked.folder.id == earlier.folder.id and who == name
     }
   }
@@ -199,7 +200,7 @@ fn perform(command: Command) {
   match command {
     :plan(map, folder, options) => plan_night(map.path(), folder.path(), options)
     :run(folder) => run_night(night.open_to_read(folder.path()))
-    :listen(folder, name) => listener.run(crew.open_own_night(folder.path()), name)
+    :listen(folder, name) => listener.run(night.open_to_listen(folder.path()), name)
     :report(folder) => print_report(night.open_to_read(folder.path()))
   }
 }

@@ -4,15 +4,14 @@
 // known by its plan's file, which is held open too, so that no other file can get its inode.
 import file_details
 import io
-import xxh
 
 const plan_name = "plan.json"
 
 pub type NightFolder {
   pub readonly path: Path,  // Where it was when it was opened.
   pub readonly id: Text,    // No other night has this one, for as long as this is open.
+  pub readonly plan_file: io.File,
   top: io.Folder,
-  plan_file: io.File,
   plan_stat: io.Stat,
 }
 
@@ -39,10 +38,15 @@ fn hold(path: Path, take top: io.Folder) -> NightFolder {
   plan_stat = plan_file.stat()
   folder_stat = file_details.metadata_of(top)
   id = "{plan_stat.device}:{folder_stat.inode}:{plan_stat.inode}"
-  NightFolder { path, id, top, plan_file, plan_stat }
+  NightFolder { path, id, plan_file, top, plan_stat }
 }
 
-pub fn NightFolder.read_plan(self) -> List<u8> { @plan_file.read_all() }
+// Opens this night's plan once more, for a lock that has to end before the folder is closed.
+pub fn NightFolder.reopen_plan(self) -> io.File {
+  file = @top.open(plan_name)
+  @confirm()
+  file
+}
 
 // Opens one of this night's subfolders. Nothing that's done in it can reach a later night, however
 // long it takes, since a night is only planned in an empty folder.
@@ -66,36 +70,6 @@ pub fn NightFolder.enter(self, name: Str) -> io.Folder {
 pub fn NightFolder.make(self, name: Str, durable: Bool = true) {
   @confirm()
   @top.make_folders(name, durable: durable)
-}
-
-// A lock on one byte of the plan's file. Unlike a lock file, that can't be removed without ending
-// the night. Dropping this releases it.
-pub type Mark { file: io.File }
-
-// Returns none if anyone else has a mark with this name. It never waits.
-pub fn NightFolder.mark(self, name: Str) -> Mark? {
-  (file, at) = (@top.open(plan_name), @byte_for(name))
-  @confirm()
-
-  // A file that's only read can't be locked exclusively. But each taker locks before it looks, so
-  // of two that race, at least one sees the other.
-  if Disk.lock(file.handle, at, 1, :shared) is :failed(reason) { fail file.error(reason) }
-  if is_locked_by_another(file, at) { none } else { Mark { file } }
-}
-
-pub fn NightFolder.is_marked(self, name: Str) -> Bool {
-  is_locked_by_another(@plan_file, @byte_for(name))
-}
-
-// A lock may be past the file's end. The id keeps apart copies of a night that share hard links.
-fn NightFolder.byte_for(self, name: Str) -> Int { Int(xxh.xxh64("{@id} {name}") >> 2) }
-
-fn is_locked_by_another(file: io.File, at: Int) -> Bool {
-  match Disk.is_locked(file.handle, at, 1) {
-    :locked => true
-    :unlocked => false
-    :failed(reason) => fail file.error(reason)
-  }
 }
 
 fn NightFolder.confirm(self) {

@@ -1,35 +1,36 @@
 import clock { FakeClock }
 import system { FakeDisk }
 import ./made_up { watertight }
+import ./plan { Plan }
 
 with Fs, Disk, FileInfo, FileControl = FakeDisk.new(), Clock = FakeClock.new()
 
 fn new_night() -> Night {
   morning = Clock.now() + 1h
-  create("night", Plan { pipes: [watertight], morning, session_length: 1s, seed: 1 })
-  open_to_edit("night")
+  night.create("night", Plan { pipes: [watertight], morning, session_length: 1s, seed: 1 })
+  night.open_to_listen("night")
 }
 
 test "a listener is on duty for as long as it holds its lock" {
   tonight = new_night()
-  expect not tonight.is_on_duty("mill")
-  duty = tonight.go_on_duty("mill")
-  expect tonight.is_on_duty("mill") and not tonight.is_on_duty("inn")
+  expect not is_taken(tonight, "mill")
+  duty = begin(tonight, "mill")
+  expect is_taken(tonight, "mill") and not is_taken(tonight, "inn")
   _ = take duty
-  expect not tonight.is_on_duty("mill")
+  expect not is_taken(tonight, "mill")
 }
 
 test "a look at a listener's lock isn't taken for a second copy, however long it lasts" {
   tonight = new_night()
-  _ = tonight.go_on_duty("mill")
+  _ = begin(tonight, "mill")
   _ = tasks.map_index(2, task => {
     if task == 0 {
       _look = io.lock("night/listeners/mill.lock", 0s, shared: true)
       _ = tasks.sleep(1m)
     } else {
       _ = tasks.sleep(1s)
-      _duty = tonight.go_on_duty("mill")
-      expect tonight.is_on_duty("mill")
+      _duty = begin(tonight, "mill")
+      expect is_taken(tonight, "mill")
     }
   })
 }
