@@ -1,10 +1,11 @@
 // One listener's view of one of its pipes.
 import ./agenda { Wish }
+import ./bad_recording { Warned }
 import ./cards
 import ./evidence { Attempt, Session }
 import ./invitations { Invitation }
 import ./night { Night }
-import ./pipe_folder { PipeFolder }
+import ./pipe_folder { PipeFolder, Sessions }
 import ./plan { Plan }
 import ./town { End, Name }
 
@@ -15,6 +16,7 @@ pub type Link {
   pub readonly is_settled: Bool = false,
   last_try: MonotonicTime? = none,  // When its latest session ended, or invitation lapsed.
   lapses: List<Int> = [],           // The session number in each of its invitations that lapsed.
+  warned: Warned = Warned.new(),
 }
   claim every method except [wish] { @is_settled == old @is_settled }
 
@@ -88,8 +90,8 @@ pub fn Link.wish(edit self, tonight: Night) -> Wish? {
   // Its number is above any that the pipe has used, tonight or on an earlier night.
   claim if succeeds and result is some(Wish { invitation, .. }) {
     (if @folder.past.highest_number is some(highest) { invitation.session.number > highest })
-      and last PipeFolder.attempts returned found
-      and every attempt in found { invitation.session.number > attempt.number }
+      and last PipeFolder.read_sessions returned found
+      and every attempt in found.attempts { invitation.session.number > attempt.number }
   }
 
   // It's marked suspicious when, and only when, the pipe has an unconfirmed leak.
@@ -110,8 +112,9 @@ pub fn Link.wish(edit self, tonight: Night) -> Wish? {
 
   // It gives up on a pipe only if that's suspect or clear, by recordings that outlast a power cut.
   claim if @is_settled and not old @is_settled {
-    (last PipeFolder.attempts(listed) returned found and listed.pipe == @folder.pipe)
-      and (last evidence.standing(found) returned standing and standing is :suspect(_, _) | :clear)
+    (last PipeFolder.read_sessions(listed) returned found and listed.pipe == @folder.pipe)
+      and (last evidence.standing(found.attempts) returned standing
+        and standing is :suspect(_, _) | :clear)
       and (last PipeFolder.sync(synced) returned _ and synced.pipe == @folder.pipe)
   }
 
@@ -121,7 +124,8 @@ pub fn Link.wish(edit self, tonight: Night) -> Wish? {
   // it's still saving, the session looks unfinished, but the pipe's rest keeps off a repeat.
   starts = Clock.now() + tonight.plan.notice()
   neighbors_card = cards.read(tonight, @neighbor(), starts)
-  attempts = @folder.attempts()
+  Sessions { attempts, bad_recordings } = @folder.read_sessions()
+  for bad in bad_recordings { @warned.warn_once(bad) }
   standing = evidence.standing(attempts)
   if not standing.needs_listening() {
     @folder.sync()

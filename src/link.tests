@@ -1,7 +1,8 @@
 import clock { FakeClock }
+import io
 import json
 import sim
-import system { FakeDisk }
+import system { FakeDisk, FakeLog }
 import tasks
 import ./cards { Card }
 import ./duty
@@ -12,7 +13,7 @@ import ./past { Past }
 import ./sound { Leak }
 import ./town { Pipe }
 
-with Fs, Disk, FileInfo, FileControl = FakeDisk.new(), Clock = FakeClock.new()
+with Fs, Disk, FileInfo, FileControl = FakeDisk.new(), Clock = FakeClock.new(), Log = FakeLog.new()
 
 const pipe = Pipe { ..watertight, days_overdue: 7 }
 
@@ -118,7 +119,7 @@ type Event = spoiled | unfinished | leak | quiet | lapse
 
 fn play(edit own: Link, events: [Event]) {
   for event in events {
-    number = own.folder.attempts().size + 1
+    number = own.folder.read_sessions().attempts.size + 1
     outcome: Outcome = match event {
       :spoiled => :spoiled
       :unfinished => :unfinished
@@ -203,6 +204,18 @@ test "a pipe that's settled is neither wished for nor offered" {
   play(edit own, each([Event.quiet], [:leak, :leak]))
   _held = own.folder.invite(from_inn(Clock.now() + 500ms))
   expect own.wish(tonight) is none and own.is_settled and own.offers(tonight.plan) == []
+}
+
+test "a listener names a bad recording once, however often it reads it" {
+  tonight = new_night(1h)
+  var own = mills_link(tonight)
+  play(edit own, [:quiet])
+  path: Path = "night/pipes/high/1.inn.recording"
+  intact = io.read_text(path)
+  io.save(path, each(Text(intact.first_bytes(900)), intact.replace("high", "hugh")))
+  for _ in 0..2 { expect own.wish(tonight)?.invitation.session.number == 2 }
+
+  expect Log.lines.size == 1 and Log.lines[0].contains("is damaged")
 }
 
 fn spoiled_sessions(count: Size) -> Past {

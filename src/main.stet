@@ -6,11 +6,12 @@ import system
 import ./crew
 import ./duty
 import ./evidence
+import ./history { History }
 import ./listener
 import ./night { Night, ImpossibleFigure }
-import ./pipe_folder { IfUnreadable, PipeFolder }
+import ./pipe_folder { PipeFolder }
 import ./plan { Plan, SessionLength }
-import ./report { History }
+import ./report
 import ./survey { Forgetting, NightCount }
 import ./town { Name, Pipes }
 
@@ -125,7 +126,7 @@ fn plan_next_night(map: Pipes, folder: Path, earlier: Night, options: PlanOption
   )
   forgetting = Forgetting { keep: options.keep else usual_keep, mended: Set.of(options.mended) }
   refuse_if_running(earlier)
-  before = read_histories(earlier, :refuse)
+  before = read_histories(earlier)
   refuse_if_running(earlier)  // One may have started while a large night was being read.
   histories = survey.go_on(map, before, forgetting)
   pipes = histories.map(history => history.pipe)
@@ -161,10 +162,16 @@ fn warn_left_behind(history: History) {
   io.print_error("pairs: {standing} pipe {name}, from {from} to {to}, is left behind")
 }
 
-fn read_histories(tonight: Night, if_unreadable: IfUnreadable) -> List<History> {
-  tonight.plan.pipes.map(pipe => {
-    var folder = tonight.folder_of(pipe)
-    History { pipe, attempts: folder.attempts(if_unreadable), past: folder.past }
+// Unlike a report, this refuses a recording that can't be read, since it might be readable later.
+fn read_histories(earlier: Night) -> List<History> {
+  earlier.plan.pipes.map(pipe => {
+    (history, bad_recordings) = History.read(earlier, pipe)
+    for bad in bad_recordings {
+      if bad is :unreadable(_, cause) { fail cause }
+      bad.warn()
+    }
+
+    history
   })
 }
 
@@ -173,10 +180,10 @@ fn print_report(tonight: Night) {
   claim before report.write(histories) {
     histories.size == tonight.plan.pipes.size and every at, history in histories {
       history.pipe == tonight.plan.pipes[at]
-        and any PipeFolder.attempts(folder) returned found {
+        and any PipeFolder.read_sessions(folder) returned found {
           folder.pipe == history.pipe
             and folder.past == tonight.plan.past_of(history.pipe.name)
-            and found == history.attempts
+            and found.attempts == history.attempts
         }
     }
   }
@@ -187,7 +194,13 @@ fn print_report(tonight: Night) {
 
   claim if succeeds { io.write_stdout returned _ }
 
-  io.write_stdout(report.write(read_histories(tonight, :skip)))
+  histories = tonight.plan.pipes.map(pipe => {
+    (history, bad_recordings) = History.read(tonight, pipe)
+    for bad in bad_recordings { bad.warn() }
+    history
+  })
+
+  io.write_stdout(report.write(histories))
 }
 
 fn run_night(tonight: Night) {

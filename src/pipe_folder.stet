@@ -8,6 +8,7 @@
 // lets only one of those happen, so the two can't disagree about whether they have a session.
 import io
 import json
+import ./bad_recording { BadRecording }
 import ./evidence { Attempt, Recording, Session }
 import ./held_file { HeldFile }
 import ./invitations { Invitation }
@@ -21,8 +22,6 @@ pub type PipeFolder {
   pub readonly past: Past,
   // The sessions that have a finding, which never changes again.
   judged: Map<Int, Attempt> = Map(),
-  // The recordings and sessions whose damage has been logged.
-  reported: Set<Text> = Set(),
 }
   claim every number, attempt in @judged { attempt.number == number }
 
@@ -133,34 +132,41 @@ pub fn PipeFolder.save(self, recording: Recording) {
 // A listener that died in `save` may have left a recording that can be read, but isn't durable.
 pub fn PipeFolder.sync(self) { @open().sync() }
 
-// What to do about a recording that can't be read: count its session as unfinished, or fail.
-pub type IfUnreadable = skip | refuse
+pub data Sessions {
+  attempts: List<Attempt>,  // Those that carried over, and then all that have begun tonight.
+  bad_recordings: List<BadRecording>,  // Their sessions are among those, with no finding.
+}
 
-// Returns the sessions that carried over, and then every one that has begun tonight, in order.
-pub fn PipeFolder.attempts(edit self, if_unreadable: IfUnreadable = :skip) -> List<Attempt> {
+pub fn PipeFolder.read_sessions(edit self) -> Sessions {
   // None is listed twice, or one quiet session could count as two.
   claim if succeeds {
-    every at in 1..result.size { result[at - 1].number < result[at].number }
+    every at in 1..result.attempts.size {
+      result.attempts[at - 1].number < result.attempts[at].number
+    }
   }
 
   // All that carried over are there. The rest have numbers that no earlier night used, so a session
   // that was forgotten isn't among them.
   claim @past == old @past
   claim if succeeds {
-    result.starts_with(@past.attempts) and every attempt in result[@past.attempts.size..] {
-      if @past.highest_number is some(highest) { attempt.number > highest }
-    }
+    result.attempts.starts_with(@past.attempts)
+      and every attempt in result.attempts[@past.attempts.size..] {
+        if @past.highest_number is some(highest) { attempt.number > highest }
+      }
   }
 
   // No finding is made up here. Each carried over, or is what judging that session's recordings
   // gave.
   claim if succeeds {
-    every attempt in result {
+    every attempt in result.attempts {
       attempt.finding is none
         or @past.attempts.has(attempt)
         or any PipeFolder.judge returned judged { judged == attempt }
     }
   }
+
+  // It says so if there was a recording that it couldn't read.
+  claim if succeeds and were_all_read(result.bad_recordings) { io.Folder.read never failed }
 
   names = Set.of(@list())
   found = names.filter_map(name => session_number_in(name))
@@ -169,9 +175,10 @@ pub fn PipeFolder.attempts(edit self, if_unreadable: IfUnreadable = :skip) -> Li
   // A set's keys all differ, so sorting leaves them strictly rising.
   prove every at in 1..numbers.size { numbers[at - 1] < numbers[at] }
 
+  var bad_recordings = List<BadRecording>()
   tonights = numbers.map(number => {
     if End.all.all(end => names.has(@recording_name(number, end))) {
-      @judge(number, if_unreadable)
+      @judge(number, edit bad_recordings)
     } else {
       Attempt { number, finding: none }
     }
@@ -179,7 +186,11 @@ pub fn PipeFolder.attempts(edit self, if_unreadable: IfUnreadable = :skip) -> Li
 
   prove every at in 0..tonights.size { tonights[at].number == numbers[at] }
   prove every number in numbers { @past.leaves_free(number) }
-  @past.attempts + tonights
+  Sessions { attempts: @past.attempts + tonights, bad_recordings }
+}
+
+pub spec fn were_all_read(bad_recordings: [BadRecording]) -> Bool {
+  every bad in bad_recordings { bad is not :unreadable(_, _) }
 }
 
 // The folder is missing until one of its listeners has started.
@@ -198,7 +209,7 @@ fn PipeFolder.recording_name(self, number: Int, end: End) -> Text {
   "{number}.{@pipe.listener_at(end)}.recording"
 }
 
-fn PipeFolder.judge(edit self, number: Int, if_unreadable: IfUnreadable) -> Attempt {
+fn PipeFolder.judge(edit self, number: Int, edit bad: List<BadRecording>) -> Attempt {
   claim if succeeds { result.number == number }
 
   // An answer is from the two recordings in the folder. Once one has a finding, later ones only
@@ -206,54 +217,36 @@ fn PipeFolder.judge(edit self, number: Int, if_unreadable: IfUnreadable) -> Atte
   claim if succeeds {
     (result.finding is none or @judged.get(number) == result) and match (old @judged).get(number) {
       some(known) => result == known
-      none => any PipeFolder.read_recording returned from {
-        any PipeFolder.read_recording returned to {
-          result == evidence.judge(@pipe.name, number, from, to)
-        }
+      none => any read_recording returned from {
+        any read_recording returned to { result == evidence.judge(@pipe.name, number, from, to) }
       }
     }
   }
 
   if @judged.get(number) is some(known) { return known }
   folder = @open()
-  from = @read_recording(folder, @recording_name(number, :from), if_unreadable)
-  to = @read_recording(folder, @recording_name(number, :to), if_unreadable)
+  from = read_recording(folder, @recording_name(number, :from), edit bad)
+  to = read_recording(folder, @recording_name(number, :to), edit bad)
   attempt = evidence.judge(@pipe.name, number, from, to)
 
   // With no finding it's looked at again, since a recording that can't be read now may be later.
   if attempt.finding is not none {
     @judged[number] = attempt
-  } else if from is not none and to is not none and @reported.add("{number}") {
-    Log.line("a recording in {folder.name} is damaged, so session {number} doesn't count")
+  } else if from is not none and to is not none {
+    bad.push(:mismatched(folder.name, number))
   }
 
   attempt
 }
 
-// A damaged or unreadable recording costs one session, which is then repeated, and not the whole
-// night.
-fn PipeFolder.read_recording(
-  edit self,
-  folder: io.Folder,
-  name: Str,
-  if_unreadable: IfUnreadable,
-) -> Recording? {
-  claim if succeeds and if_unreadable is :refuse { io.Folder.read never failed }
-
+fn read_recording(folder: io.Folder, name: Str, edit bad: List<BadRecording>) -> Recording? {
   contents = folder.read(name) catch e {
-    if if_unreadable is :refuse { fail e }
-    if @reported.add(name) {
-      Log.line("a recording can't be read, so its session doesn't count: {e}")
-    }
-
+    bad.push(:unreadable(folder.name_of(name), e))
     return none
   }
 
   json.decode_saved<Recording>(contents) catch e {
-    if @reported.add(name) {
-      Log.line("{folder.name_of(name)} is damaged, so its session doesn't count: {e}")
-    }
-
+    bad.push(:undecodable(folder.name_of(name), e))
     none
   }
 }

@@ -1,10 +1,10 @@
-import system { FakeDisk, FakeLog }
+import system { FakeDisk }
 import tasks
 import ./evidence { Session }
 import ./made_up { watertight }
 import ./night_folder
 
-with Fs, Disk, FileInfo, FileControl = FakeDisk.new(), Log = FakeLog.new()
+with Fs, Disk, FileInfo, FileControl = FakeDisk.new()
 
 // The night's folder that a pipe's is in.
 fn new_parent() -> NightFolder {
@@ -40,7 +40,7 @@ test "an invitation that was accepted can't be withdrawn" {
 
   expect folder.accept(invitation)
   expect not folder.withdraw(invitation)
-  expect folder.attempts() == [Attempt { number: 1, finding: none }]
+  expect folder.read_sessions().attempts == [Attempt { number: 1, finding: none }]
 }
 
 test "an invitation that was withdrawn can't be accepted, even once another is out" {
@@ -50,7 +50,7 @@ test "an invitation that was withdrawn can't be accepted, even once another is o
   expect folder.withdraw(invitation_for(1s))
   _second = folder.invite(invitation_for(2s))
   expect not folder.accept(invitation_for(1s))
-  expect folder.attempts() == []
+  expect folder.read_sessions().attempts == []
 }
 
 test "when a guest accepts as the host withdraws, exactly one of them succeeds" {
@@ -85,21 +85,18 @@ test "a session gets its finding when the second recording arrives" {
   parent = new_parent()
   var folder = new_folder(parent)
   folder.save(recording(:from))
-  expect folder.attempts() == [Attempt { number: 1, finding: none }]
+  expect folder.read_sessions().attempts == [Attempt { number: 1, finding: none }]
   folder.save(recording(:to))
-  expect folder.attempts() == [Attempt { number: 1, finding: :quiet }]
+  expect folder.read_sessions().attempts == [Attempt { number: 1, finding: :quiet }]
 }
 
-test "a damaged recording doesn't count, and is reported once" {
+test "a damaged recording doesn't count, and is reported" {
   parent = new_parent()
   var folder = new_folder(parent)
   folder.save(recording(:from))
   io.save("pipes/high/1.inn.recording", json.encode(recording(:to)).first_bytes(900))
-  for _ in 0..2 {
-    expect folder.attempts() == [Attempt { number: 1, finding: none }]
-  }
-
-  expect Log.lines.size == 1 and Log.lines[0].contains("is damaged")
+  expect folder.read_sessions().attempts == [Attempt { number: 1, finding: none }]
+  expect folder.read_sessions().bad_recordings is [:undecodable(_, _)]
 }
 
 test "a recording that was damaged into another session's is reported too" {
@@ -107,8 +104,8 @@ test "a recording that was damaged into another session's is reported too" {
   var folder = new_folder(parent)
   folder.save(recording(:from))
   io.save("pipes/high/1.inn.recording", json.encode(recording(:to)).replace("high", "hugh"))
-  expect folder.attempts() == [Attempt { number: 1, finding: none }]
-  expect Log.lines.size == 1 and Log.lines[0].contains("damaged")
+  expect folder.read_sessions().attempts == [Attempt { number: 1, finding: none }]
+  expect folder.read_sessions().bad_recordings is [:mismatched(_, 1)]
 }
 
 type EarlyByte = Int where 0 <= it < 120  // All that names the session, and the first samples.
@@ -124,15 +121,15 @@ test "a session with both recordings either counts or is reported, whichever byt
   var contents = json.encode(recording(damaged_end)).into_bytes()
   contents[at] = byte
   io.save("pipes/high/{folder.recording_name(1, damaged_end)}", contents)
-  expect folder.attempts() is [attempt]
-    and Log.lines.size == if attempt.finding is none { 1 } else { 0 }
+  expect folder.read_sessions() is Sessions { attempts: [attempt], bad_recordings }
+    and bad_recordings.size == if attempt.finding is none { 1 } else { 0 }
 }
 
 test "a folder that can't be listed isn't taken for one with no sessions" {
   parent = new_parent()
   io.save("pipes/high", "")
   var folder = PipeFolder.new(parent, watertight)
-  expect folder.attempts() fails io.Error { reason: :not_folder, .. }
+  expect folder.read_sessions() fails io.Error { reason: :not_folder, .. }
 }
 
 test "a recording that can't be read isn't remembered as damaged" {
@@ -140,12 +137,12 @@ test "a recording that can't be read isn't remembered as damaged" {
   var folder = new_folder(parent)
   folder.save(recording(:from))
   io.make_folders("pipes/high/1.inn.recording")
-  expect folder.attempts(:refuse) fails io.Error { .. }
-  expect folder.attempts() == [Attempt { number: 1, finding: none }]
+  expect folder.read_sessions().bad_recordings is [:unreadable(_, _)]
+  expect folder.read_sessions().attempts == [Attempt { number: 1, finding: none }]
 
   io.remove("pipes/high/1.inn.recording")
   folder.save(recording(:to))
-  expect folder.attempts() == [Attempt { number: 1, finding: :quiet }]
+  expect folder.read_sessions().attempts == [Attempt { number: 1, finding: :quiet }]
 }
 
 test "a file with an earlier night's number neither counts twice, nor revives a forgotten session" {
@@ -156,5 +153,5 @@ test "a file with an earlier night's number neither counts twice, nor revives a 
   var folder = new_folder(parent, past)
   for end in End.all { folder.save(recording(end)) }
   io.save("pipes/high/2.session", "")
-  expect folder.attempts() == past.attempts + [Attempt { number: 2, finding: none }]
+  expect folder.read_sessions().attempts == past.attempts + [Attempt { number: 2, finding: none }]
 }

@@ -1,11 +1,8 @@
 // The morning's report.
 import unicode { Align }
 import ./evidence { Attempt, Sighting }
-import ./past { Past }
+import ./history { History }
 import ./town { Name, Pipe }
-
-// `attempts` are all the sessions that count, including those in `past`.
-pub data History { pipe: Pipe, attempts: List<Attempt>, past: Past = Past {} }
 
 table Heading | title: Str {
   suspect     | "Suspect, strongest first"

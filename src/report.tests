@@ -1,4 +1,5 @@
 import ./made_up { FewDays }
+import ./past { Past }
 import ./sound { Finding, Leak }
 import ./town { Name, Percent }
 

@@ -1,7 +1,7 @@
 // How a survey goes on from one night to the next.
 import ./evidence { Attempt }
+import ./history { History }
 import ./past { Past }
-import ./report { History }
 import ./town { Name, Pipe }
 
 pub type NightCount = Int where it >= 0, "must be 0 or more"

@@ -2,9 +2,10 @@
 import json
 import server/scenarios { read_file, run_command, write_file }
 import ./evidence { Attempt }
+import ./history { History }
 import ./made_up { Outcome, header }
 import ./plan { Plan }
-import ./report { History }
+import ./report
 import ./scene { with_map, write_recordings }
 import ./sound { Leak }
 import ./town { Pipe }
