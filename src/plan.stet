@@ -20,6 +20,15 @@ pub data Plan {
 
 pub Plan is Json { is_saved = true }
 
+// What's chosen anew for each night.
+pub data Settings { night_length: Duration, session_length: SessionLength, seed: Int }
+
+// It's a first night, in which no pipe has a past.
+pub fn Plan.starting_now(pipes: Pipes, settings: Settings) -> Plan {
+  morning = Clock.now() + settings.night_length
+  Plan { pipes, morning, session_length: settings.session_length, seed: settings.seed }
+}
+
 // Whether all of its figures are possible, as they are unless it was damaged after it was saved.
 pub fn Plan.is_intact(self) -> Bool { @pasts.all((_, past) => past.is_intact(@night_number)) }
 

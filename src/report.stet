@@ -1,7 +1,10 @@
 // The morning's report.
+import io
 import unicode { Align }
 import ./evidence { Attempt, Sighting }
 import ./history { History }
+import ./night { Night }
+import ./pipe_folder { PipeFolder }
 import ./town { Name, Pipe }
 
 table Heading | title: Str {
@@ -14,6 +17,32 @@ table Heading | title: Str {
 
 // The highest rank comes first, and ties keep the map's order.
 data Row { pipe: Name, heading: Heading, rank: Int, details: List<Text> }
+
+pub fn print(tonight: Night) {
+  // The report is of the plan's pipes, each with the sessions that were found in its own folder.
+  claim before write(histories) {
+    histories.size == tonight.plan.pipes.size and every at, history in histories {
+      history.pipe == tonight.plan.pipes[at]
+        and any PipeFolder.read_sessions(folder) returned found {
+          folder.pipe == history.pipe
+            and folder.past == tonight.plan.past_of(history.pipe.name)
+            and found.attempts == history.attempts
+        }
+    }
+  }
+
+  claim before io.write_stdout(printed) { last write returned text and printed == text.bytes }
+
+  claim if succeeds { io.write_stdout returned _ }
+
+  histories = tonight.plan.pipes.map(pipe => {
+    (history, bad_recordings) = History.read(tonight, pipe)
+    for bad in bad_recordings { bad.warn() }
+    history
+  })
+
+  io.write_stdout(write(histories))
+}
 
 pub fn write(histories: [History]) -> Text {
   proved require has_no_repeats(histories)
@@ -37,8 +66,13 @@ pub fn write(histories: [History]) -> Text {
       ].join("\n")
     }
 
-  var sections = Heading.all.map(heading => section(heading, rows_under(heading, histories)))
-  if rows_under(:disputed, histories).is_empty() { _ = sections.remove(Int(Heading.disputed)) }
+  var sections = List<Text>()
+  for heading in Heading.all {
+    rows = rows_under(heading, histories)
+    if heading is :disputed and rows.is_empty() { continue }
+    sections.push(section(heading, rows))
+  }
+
   sections.join("\n")
 }
 
