@@ -1,7 +1,7 @@
 // One listener's view of one of its pipes.
 import ./agenda { Wish }
 import ./bad_recording { Warned }
-import ./cards
+import ./cards { Card }
 import ./evidence { Attempt, Session }
 import ./invitations { Invitation }
 import ./night { Night }
@@ -18,7 +18,7 @@ pub type Link {
   lapses: List<Int> = [],           // The session number in each of its invitations that lapsed.
   warned: Warned = Warned.new(),
 }
-  claim every method except [wish] { @is_settled == old @is_settled }
+  claim every method except [catch_up] { @is_settled == old @is_settled }
 
 // It's the end of a pipe on the map where this listener is, with that pipe's folder.
 pub spec fn Link.belongs_to(self, name: Name, plan: Plan) -> Bool {
@@ -40,11 +40,7 @@ pub spec fn has_every_pipe(links: [Link], name: Name, plan: Plan) -> Bool {
 pub fn links_of(tonight: Night, name: Name) -> List<Link> {
   from tonight
   claim every own in result { own.belongs_to(name, tonight.plan) and not own.is_settled }
-  claim every row, pipe in tonight.plan.pipes {
-    if pipe.from == name or pipe.to == name {
-      any own in result { own.row == row }
-    }
-  }
+  claim has_every_pipe(result, name, tonight.plan)
 
   var links = List<Link>()
   for row, pipe in tonight.plan.pipes {
@@ -75,39 +71,37 @@ spec fn is_near(until: Moment, plan: Plan) -> Bool {
   }
 }
 
-// Returns none if the pipe needs no session, or can't have one soon.
-pub fn Link.wish(edit self, tonight: Night) -> Wish? {
-  claim if succeeds and result is some(wish) { is_timely(wish.invitation.session, tonight.plan) }
+// What a listener found when it looked at one of its pipes.
+pub type News {
+  pub readonly starts: Moment,  // When a session would start, if the invitation went out now.
+  pub readonly neighbors_card: Card?,
+  pub readonly attempts: List<Attempt>,
+  pub readonly is_suspicious: Bool,
+}
+  claim every at in 1..@attempts.size { @attempts[at - 1].number < @attempts[at].number }
+
+// Reads the neighbor's card and the pipe's sessions. If the pipe needs no more, it settles it for
+// the rest of the night, and returns none.
+pub fn Link.catch_up(edit self, tonight: Night) -> News? {
   claim @row == old @row and @end == old @end and @folder.pipe == old @folder.pipe
   claim @folder.past == old @folder.past
-  claim if succeeds and result is some(Wish { invitation, .. }) {
-    invitation.row == @row
-      and invitation.host == @end
-      and invitation.session.pipe == @folder.pipe.name
-      and invitation.days_overdue == @folder.pipe.days_overdue
+
+  // The news is what it has just read from the clock, the card and the pipe's folder.
+  claim if succeeds and result is some(news) {
+    (any Clock.now returned now { news.starts == now + tonight.plan.notice() })
+      and (last cards.read(_, name, _) returned card)
+      and (name == @neighbor() and card == news.neighbors_card)
+      and (last PipeFolder.read_sessions returned found and found.attempts == news.attempts)
   }
 
-  // Its number is above any that the pipe has used, tonight or on an earlier night.
-  claim if succeeds and result is some(Wish { invitation, .. }) {
-    (if @folder.past.highest_number is some(highest) { invitation.session.number > highest })
-      and last PipeFolder.read_sessions returned found
-      and every attempt in found.attempts { invitation.session.number > attempt.number }
+  // Any session on that card isn't long over, or far from its end.
+  claim if succeeds and result is some(news) and news.neighbors_card is some(:in_session(ends, _)) {
+    is_near(ends, tonight.plan)
   }
 
   // It's marked suspicious when, and only when, the pipe has an unconfirmed leak.
-  claim if succeeds and result is some(Wish { invitation, .. }) {
-    last evidence.standing returned standing
-      and invitation.is_suspicious == (standing is :unconfirmed(_))
-  }
-
-  // It's worth waiting only for a neighbor that's in a session, and so isn't waiting itself. That
-  // session isn't long over or far from its end, and the neighbor may come to this pipe next.
-  claim if succeeds and result is some(wish) and wish.worth_waiting_until is some(until) {
-    last cards.read(_, name, _) returned some(:in_session(ends, next_rows))
-      and name == @neighbor()
-      and ends == until
-      and next_rows.has(@row)
-      and is_near(until, tonight.plan)
+  claim if succeeds and result is some(news) {
+    last evidence.standing returned standing and news.is_suspicious == (standing is :unconfirmed(_))
   }
 
   // It gives up on a pipe only if that's suspect or clear, by recordings that outlast a power cut.
@@ -126,6 +120,7 @@ pub fn Link.wish(edit self, tonight: Night) -> Wish? {
   neighbors_card = cards.read(tonight, @neighbor(), starts)
   Sessions { attempts, bad_recordings } = @folder.read_sessions()
   for bad in bad_recordings { @warned.warn_once(bad) }
+
   standing = evidence.standing(attempts)
   if not standing.needs_listening() {
     @folder.sync()
@@ -133,31 +128,66 @@ pub fn Link.wish(edit self, tonight: Night) -> Wish? {
     return none
   }
 
-  if not tonight.plan.has_time_for(starts) { return none }
-  setbacks = @setbacks_in_a_row(attempts)
-  rest = tonight.plan.session_length * setbacks
+  News { starts, neighbors_card, attempts, is_suspicious: standing is :unconfirmed(_) }
+}
 
-  // A rest that would outlast another session is too long for the neighbor to wait for.
-  if @is_resting(rest - tonight.plan.session_length) { return none }
+// Returns the session that it would like to have on this pipe, or none if it can't have one soon.
+pub fn Link.wish(self, news: News, plan: Plan) -> Wish? {
+  claim never uses files
 
-  // A stray file can have the last number that there is.
-  number = try (@folder.past.highest_with(attempts) else 0).checked_add(1)
-  invitation = Invitation {
-    session: Session { pipe: @folder.pipe.name, number, starts },
-    demotions: max(setbacks - 1, 0),
-    is_suspicious: standing is :unconfirmed(_),
-    days_overdue: @folder.pipe.days_overdue,
-    row: @row,
-    host: @end,
+  // It's for this end of this pipe, starts when the news says, and ends by morning.
+  claim if result is some(Wish { invitation, .. }) {
+    invitation.row == @row
+      and invitation.host == @end
+      and invitation.session.pipe == @folder.pipe.name
+      and invitation.days_overdue == @folder.pipe.days_overdue
+      and invitation.is_suspicious == news.is_suspicious
+      and invitation.session.starts == news.starts
+      and news.starts + plan.session_length <= plan.morning
   }
 
-  card = neighbors_card else return Wish { invitation }
+  // Its number is above any that the pipe has used, tonight or on an earlier night.
+  claim if result is some(Wish { invitation, .. }) {
+    (if @folder.past.highest_number is some(highest) { invitation.session.number > highest })
+      and every attempt in news.attempts { invitation.session.number > attempt.number }
+  }
+
+  // It's worth waiting only for a neighbor that's in a session, and so isn't waiting itself, and
+  // that may come to this pipe next.
+  claim if result is some(wish) and wish.worth_waiting_until is some(until) {
+    news.neighbors_card is some(:in_session(ends, next_rows))
+      and ends == until
+      and next_rows.has(@row)
+  }
+
+  if not plan.has_time_for(news.starts) { return none }
+  setbacks = @setbacks_in_a_row(news.attempts)
+  rest = plan.session_length * setbacks
+
+  // A rest that would outlast another session is too long for the neighbor to wait for.
+  if @is_resting(rest - plan.session_length) { return none }
+
+  invitation = try @next_invitation(news, setbacks)
+  card = news.neighbors_card else return Wish { invitation }
   if @is_resting(rest) { return Wish { invitation } }
   Wish {
     invitation,
     is_in_reach: true,
-    can_be_sent: card.is_free_for(@row, starts, tonight.plan),
-    worth_waiting_until: card.worth_waiting_until(@row, tonight.plan),
+    can_be_sent: card.is_free_for(@row, news.starts, plan),
+    worth_waiting_until: card.worth_waiting_until(@row, plan),
+  }
+}
+
+// Returns none if there's no next number, as when a stray file has the last one that there is.
+fn Link.next_invitation(self, news: News, setbacks: Int) -> Invitation? {
+  number = try (@folder.past.highest_with(news.attempts) else 0).checked_add(1)
+  Invitation {
+    session: Session { pipe: @folder.pipe.name, number, starts: news.starts },
+    demotions: max(setbacks - 1, 0),
+    is_suspicious: news.is_suspicious,
+    days_overdue: @folder.pipe.days_overdue,
+    row: @row,
+    host: @end,
   }
 }
 

@@ -38,8 +38,13 @@ fn from_inn(starts: Moment) -> Invitation {
   Invitation { session, is_suspicious: false, days_overdue: 7, row: 0, host: :to }
 }
 
+fn Link.fresh_wish(edit self, tonight: Night) -> Wish? {
+  news = try @catch_up(tonight)
+  @wish(news, tonight.plan)
+}
+
 fn can_invite(edit own: Link, tonight: Night) -> Bool {
-  own.wish(tonight) is some(wish) and wish.can_be_sent
+  own.fresh_wish(tonight) is some(wish) and wish.can_be_sent
 }
 
 test "an invitation is open from a notice before its session until that starts" {
@@ -74,7 +79,7 @@ fn is_waited_for(card: Card, night_length: Duration = 1h) -> Bool {
   tonight = new_night(night_length)
   var own = mills_link(tonight)
   _card = cards.post(tonight, "inn", card)
-  own.wish(tonight)?.worth_waiting_until is not none
+  own.fresh_wish(tonight)?.worth_waiting_until is not none
 }
 
 test "a neighbor is worth waiting for only in a session after which it may come to their pipe" {
@@ -174,9 +179,9 @@ test "a resting pipe is out of reach, and is wished for only in the last session
   _card = cards.post(tonight, "inn", :in_session(Clock.now() + 2s, [0]))
   play(edit own, [:spoiled, :lapse])
   _ = tasks.sleep(990ms)
-  expect own.wish(tonight) is none
+  expect own.fresh_wish(tonight) is none
   _ = tasks.sleep(10ms)
-  expect own.wish(tonight) is some(Wish { is_in_reach: false, worth_waiting_until: none, .. })
+  expect own.fresh_wish(tonight) is some(Wish { is_in_reach: false, worth_waiting_until: none, .. })
 }
 
 fn demotions_after(events: [Event]) -> Int? {
@@ -185,7 +190,7 @@ fn demotions_after(events: [Event]) -> Int? {
   _card = cards.post(tonight, "inn")
   play(edit own, events)
   _ = tasks.sleep(1m)
-  own.wish(tonight)?.invitation.demotions
+  own.fresh_wish(tonight)?.invitation.demotions
 }
 
 // A pipe keeps its place for one repeat, and gets it back once it's heard.
@@ -203,7 +208,7 @@ test "a pipe that's settled is neither wished for nor offered" {
   _card = cards.post(tonight, "inn")
   play(edit own, each([Event.quiet], [:leak, :leak]))
   _held = own.folder.invite(from_inn(Clock.now() + 500ms))
-  expect own.wish(tonight) is none and own.is_settled and own.offers(tonight.plan) == []
+  expect own.fresh_wish(tonight) is none and own.is_settled and own.offers(tonight.plan) == []
 }
 
 test "a listener names a bad recording once, however often it reads it" {
@@ -213,7 +218,9 @@ test "a listener names a bad recording once, however often it reads it" {
   path: Path = "night/pipes/high/1.inn.recording"
   intact = io.read_text(path)
   io.save(path, each(Text(intact.first_bytes(900)), intact.replace("high", "hugh")))
-  for _ in 0..2 { expect own.wish(tonight)?.invitation.session.number == 2 }
+  for _ in 0..2 {
+    expect own.fresh_wish(tonight)?.invitation.session.number == 2
+  }
 
   expect Log.lines.size == 1 and Log.lines[0].contains("is damaged")
 }
@@ -227,20 +234,20 @@ test "earlier nights' setbacks neither demote a pipe nor make it rest" {
   tonight = new_night(1h, spoiled_sessions(5))
   var own = mills_link(tonight)
   _card = cards.post(tonight, "inn")
-  expect can_invite(edit own, tonight) and own.wish(tonight)?.invitation.demotions == 0
+  expect can_invite(edit own, tonight) and own.fresh_wish(tonight)?.invitation.demotions == 0
 
   // Tonight's first setback is treated as any first one is.
   play(edit own, [each(Event.spoiled, :unfinished, :lapse)])
   _ = tasks.sleep(990ms)
   expect not can_invite(edit own, tonight)
   _ = tasks.sleep(10ms)
-  expect can_invite(edit own, tonight) and own.wish(tonight)?.invitation.demotions == 0
+  expect can_invite(edit own, tonight) and own.fresh_wish(tonight)?.invitation.demotions == 0
 }
 
 test "a pipe's numbers go on from its highest, even if it has forgotten that session" {
   tonight = new_night(1h, each(spoiled_sessions(5), Past { highest_number: 5 }))
   var own = mills_link(tonight)
-  expect own.wish(tonight)?.invitation.session.number == 6
+  expect own.fresh_wish(tonight)?.invitation.session.number == 6
 }
 
 test "a leak that was heard on an earlier night is suspicious from the start" {
@@ -249,7 +256,7 @@ test "a leak that was heard on an earlier night is suspicious from the start" {
   ]
   tonight = new_night(1h, Past { attempts, highest_number: 1, last_heard: 1 })
   var own = mills_link(tonight)
-  expect own.wish(tonight)?.invitation.is_suspicious == true
+  expect own.fresh_wish(tonight)?.invitation.is_suspicious == true
   play(edit own, [:leak])
-  expect own.wish(tonight) is none and own.is_settled
+  expect own.fresh_wish(tonight) is none and own.is_settled
 }

@@ -173,6 +173,13 @@ fn Listener.take_turn(edit self) {
       and after Listener.pause returned _ { Listener.offers called }
   }
 
+  // Each wish is made from the news that its own link has just caught up on.
+  claim before Link.wish(own, news, _) {
+    last Link.catch_up(caught_up, _) returned some(latest)
+      and latest == news
+      and caught_up.row == own.row
+  }
+
   // Its agenda is drawn up once, from what its links have just told it.
   claim before agenda.draw_up(wishes) {
     not agenda.draw_up called and not Listener.pause called and every wish in wishes {
@@ -225,7 +232,9 @@ fn Listener.take_turn(edit self) {
       invitations.is_sent_by(wish.invitation, @name, @tonight.plan.pipes)
     }
 
-    if own.wish(@tonight) is some(wish) and @diary.has_room_for(wish.invitation.session) {
+    news = own.catch_up(@tonight) else continue
+    if own.wish(news, @tonight.plan) is some(wish)
+        and @diary.has_room_for(wish.invitation.session) {
       wishes.push(wish)
     }
   }
