@@ -31,15 +31,6 @@ pub fn Diary.book(edit self, session: Session) -> Bool {
   true
 }
 
-// Enters a session that an earlier run agreed to.
-pub fn Diary.recall(edit self, session: Session) {
-  claim @booked
-    == if (old self).has_room_for(session) { old @booked + [session] } else { old @booked }
-  claim @session_length == old @session_length
-
-  if @has_room_for(session) { @booked.push(session) }
-}
-
 // Cancels the latest booking, which has to be this session.
 pub fn Diary.cancel(edit self, session: Session) {
   require @booked.last() == session

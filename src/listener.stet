@@ -7,7 +7,7 @@ import ./agenda { Agenda, Wait, Wish }
 import ./cards { Card }
 import ./diary { Diary }
 import ./duty
-import ./evidence { Recording }
+import ./evidence { Recording, Session }
 import ./held_file { HeldFile }
 import ./invitations { Invitation }
 import ./link { Link }
@@ -16,7 +16,7 @@ import ./night { Night }
 import ./pipe_folder { Obstructed, PipeFolder }
 import ./plan { Plan }
 import ./sound
-import ./town { Name }
+import ./town { Name, Pipe }
 
 type Listener {
   tonight: read Night,
@@ -37,116 +37,81 @@ NotOnMap is Shown {
 
 // Returns when all of the listener's pipes are settled, or no more sessions fit before morning.
 pub fn run(tonight: Night, name: Name) {
-  // It invites or accepts only for a session that it has just found room for in its diary.
-  claim before PipeFolder.invite(_, invitation) {
-    last Diary.book(_, session) returned true and session == invitation.session
-  }
-
-  claim before PipeFolder.accept(_, invitation) {
-    last Diary.book(_, session) returned true and session == invitation.session
-  }
-
-  // It takes a session out of its diary only once nobody can be counting on it.
-  claim before Diary.cancel(_, session) {
-    (last PipeFolder.withdraw(_, sent) returned true and sent.session == session)
-      or (last PipeFolder.accept(_, offer) returned false and offer.session == session)
-  }
-
-  // It listens only to a session that was agreed.
-  claim before microphone.listen_through(starts, _) {
-    (last PipeFolder.withdraw(_, sent) returned false and sent.session.starts == starts)
-      or (last PipeFolder.accept(_, offer) returned true and offer.session.starts == starts)
-  }
-
-  // It keeps one diary all night.
+  // One session at a time: whatever it promises is in its one diary, until it falls through.
   claim Diary.new.calls.size <= 1
-
-  // Its diary and its microphone both take a session to be as long as the plan says.
   claim before Diary.new(length) { length == tonight.plan.session_length }
-  claim before microphone.listen_through(_, length) { length == tonight.plan.session_length }
+  claim before PipeFolder.invite(_, sent) { may_promise(sent.session, tonight.plan) }
+  claim before PipeFolder.accept(_, offer) { may_promise(offer.session, tonight.plan) }
+  claim before Diary.cancel(_, session) { fell_through(session) }
 
-  // It saves a recording only of a session that it listened to from start to end.
-  claim before PipeFolder.save(_, recording) {
-    last microphone.listen_through(starts, _) returned true and starts == recording.session.starts
-  }
-
-  // The recording names the very session that was agreed, so one session can't be saved as two.
-  claim before PipeFolder.save(_, recording) {
-    (last PipeFolder.withdraw(_, sent) returned false and sent.session == recording.session)
-      or (last PipeFolder.accept(_, offer) returned true and offer.session == recording.session)
-  }
-
-  // It holds that session's own readings, so two sessions can't agree by sharing them.
-  claim before PipeFolder.save(folder, recording) {
-    last sound.make_up(pipe, end, _, number) returned samples
-      and (pipe, end, number) == (folder.pipe, recording.end, recording.session.number)
-      and samples == recording.samples
-  }
-
-  // It saves only its own end's recording, so a session's two recordings take two listeners.
-  claim before PipeFolder.save(folder, recording) {
-    folder.pipe.listener_at(recording.end) == name and folder.pipe.name == recording.session.pipe
-  }
-
-  // It posts its card only once it's on duty and has sat out any earlier run. It promises nothing
-  // until then, so a run that promised anything has left a card for the next one to find.
+  // Restarts: it looks for an earlier run's card once it's on duty, and sits that run out.
+  claim before cards.exists(_, _) { duty.begin returned _ }
   claim before cards.post(_, posted, _) { posted == name and has_sat_out(tonight.plan, name) }
 
-  // Its card says that it's in a session only for one that was agreed, and gives that session's
-  // end.
-  claim before cards.post(_, _, card) {
-    if card is :in_session(until, _) {
-      length = tonight.plan.session_length
-      (last PipeFolder.withdraw(_, sent) returned false and until == sent.session.starts + length)
-        or (last PipeFolder.accept(_, offer) returned true
-          and until == offer.session.starts + length)
-    }
-  }
-
-  claim before cards.exists(_, _) { duty.begin returned _ }
-  claim before Diary.book(_, _) { cards.post returned _ }
-
-  // No session that it promises ends after morning, or after the sit-out of a later run would.
-  claim before Diary.book(_, session) { link.is_timely(session, tonight.plan) }
-
-  // Each invitation is from its own end of one of its pipes, and goes into that pipe's folder.
-  claim before PipeFolder.invite(folder, sent) {
-    invitations.is_sent_by(sent, name, tonight.plan.pipes) and folder.pipe.name == sent.session.pipe
-  }
-
+  // Invitations: it sends them from its own ends, uses each pipe's own folder, and negotiates only
+  // in turns, which have claims of their own.
+  claim before PipeFolder.invite(_, sent) { invitations.is_sent_by(sent, name, tonight.plan.pipes) }
+  claim before PipeFolder.invite(folder, sent) { folder.pipe.name == sent.session.pipe }
   claim before PipeFolder.accept(folder, offer) { folder.pipe.name == offer.session.pipe }
-
-  // All of its negotiating is done in turns, which have claims of their own.
   claim never uses PipeFolder.invite except [Listener.take_turn]
   claim never uses PipeFolder.accept except [Listener.take_turn]
   claim never uses PipeFolder.withdraw except [Listener.take_turn]
   claim never uses Listener.pause except [Listener.take_turn]
+
+  // Sessions: its card and its microphone keep to the times of one that was agreed.
+  claim before cards.post(_, _, card) {
+    if card is :in_session(until, _) {
+      any session: Session {
+        was_agreed(session) and until == session.starts + tonight.plan.session_length
+      }
+    }
+  }
+
+  claim before microphone.listen_through(starts, length) {
+    (any session: Session { was_agreed(session) and starts == session.starts })
+      and length == tonight.plan.session_length
+  }
+
+  // Recordings: each is what its own end heard, all through the very session that was agreed.
+  claim before PipeFolder.save(_, recording) { was_agreed(recording.session) }
+  claim before PipeFolder.save(_, recording) { was_heard_through(recording.session) }
+  claim before PipeFolder.save(folder, recording) { has_own_readings(recording, folder.pipe) }
+  claim before PipeFolder.save(folder, recording) { is_own_end(recording, folder.pipe, name) }
 
   links = link.links_of(tonight, name)
   if links.is_empty() { fail NotOnMap { name } }
   _duty = duty.begin(tonight, name)
   for own in links { own.folder.create() }
 
-  // An earlier run may have died with an invitation out or a session under way, and its partner
-  // may still be recording. Whatever it promised is over after this long.
-  if cards.exists(tonight, name) {
-    sit_out = tonight.plan.notice() + tonight.plan.session_length
-    if not tonight.plan.has_time_for(Clock.now() + sit_out) { return }
-    if not sleep_through(sit_out) { return }
-  }
+  if cards.exists(tonight, name) and not sit_out(tonight.plan) { return }
 
-  // If the clock has been set back, a session that was agreed can outlast the sit-out.
-  var diary = Diary.new(tonight.plan.session_length)
-  for own in links {
-    for session in own.folder.agreed_sessions() { diary.recall(session) }
-  }
-
+  diary = diary_of_earlier_runs(links, tonight.plan)
   card_file = cards.post(tonight, name)
   var listener = Listener { tonight, name, links, diary, card_file }
   while listener.has_work() {
     cards.check_in_place(tonight, name, listener.card_file)
     listener.take_turn()
   }
+}
+
+// It has just found room for the session, which ends by morning, and before a later run's sit-out
+// would. It has also posted its card, so a run that promised anything leaves one for the next.
+spec fn may_promise(session: Session, plan: Plan) -> Bool {
+  (last Diary.book(_, booked) returned true and booked == session)
+    and link.is_timely(session, plan)
+    and cards.post returned _
+}
+
+// Nobody can be counting on it: this listener withdrew in time, or accepted too late.
+spec fn fell_through(session: Session) -> Bool {
+  (last PipeFolder.withdraw(_, sent) returned true and sent.session == session)
+    or (last PipeFolder.accept(_, offer) returned false and offer.session == session)
+}
+
+// Both ends are counting on it: this listener was too late to withdraw it, or accepted it in time.
+spec fn was_agreed(session: Session) -> Bool {
+  (last PipeFolder.withdraw(_, sent) returned false and sent.session == session)
+    or (last PipeFolder.accept(_, offer) returned true and offer.session == session)
 }
 
 // Either no earlier run left a card, or this one has slept for a notice and a session.
@@ -156,10 +121,43 @@ spec fn has_sat_out(plan: Plan, name: Name) -> Bool {
       or any sleep_through(time) returned true { time >= plan.notice() + plan.session_length })
 }
 
+spec fn was_heard_through(session: Session) -> Bool {
+  last microphone.listen_through(starts, _) returned true and starts == session.starts
+}
+
+// Two sessions can't agree by sharing their readings.
+spec fn has_own_readings(recording: Recording, pipe: Pipe) -> Bool {
+  last sound.make_up(heard, end, _, number) returned samples
+    and (heard, end, number) == (pipe, recording.end, recording.session.number)
+    and samples == recording.samples
+}
+
+// A session's two recordings take two listeners.
+spec fn is_own_end(recording: Recording, pipe: Pipe, name: Name) -> Bool {
+  pipe.listener_at(recording.end) == name and pipe.name == recording.session.pipe
+}
+
+// An earlier run may have died with an invitation out or a session under way, and its partner may
+// still be recording. This waits until whatever it promised is over, and returns whether to go on.
+fn sit_out(plan: Plan) -> Bool {
+  time = plan.notice() + plan.session_length
+  plan.has_time_for(Clock.now() + time) and sleep_through(time)
+}
+
 fn sleep_through(time: Duration) -> Bool {
   claim if result { last Timer.sleep(slept) returned :woke and slept == time }
 
   Timer.sleep(time) is :woke
+}
+
+// If the clock has been set back, a session that was agreed can outlast the sit-out.
+fn diary_of_earlier_runs(links: [Link], plan: Plan) -> Diary {
+  var diary = Diary.new(plan.session_length)
+  for own in links {
+    for session in own.folder.agreed_sessions() { _ = diary.book(session) }
+  }
+
+  diary
 }
 
 fn Listener.has_work(self) -> Bool {

@@ -189,7 +189,7 @@ pub fn PipeFolder.read_sessions(edit self) -> Sessions {
   Sessions { attempts: @past.attempts + tonights, bad_recordings }
 }
 
-pub spec fn were_all_read(bad_recordings: [BadRecording]) -> Bool {
+spec fn were_all_read(bad_recordings: [BadRecording]) -> Bool {
   every bad in bad_recordings { bad is not :unreadable(_, _) }
 }
 
