@@ -24,7 +24,6 @@
 ### Judging a pipe
 - A session hears a leak if its strongest place has a strength of 30, or its two strongest add up to
   50, as when a leak and a tap mask each other.
-- A pipe that has sounded leaky, and is neither suspect nor clear, is unconfirmed.
 - A disputed pipe is still suspect, so it gets no more sessions.
 - Two taps that happen to run at the same place make a watertight pipe suspect, as they would in a
   street.
