@@ -224,20 +224,21 @@ folder to disk.
 
 **Going on from a night loses no session, and counts none twice.** It's proved which pipes carry
 over, which leaks are left behind, and that a flip keeps a leak at the same spot. It's also proved
-that no session number that `plan` found is used again on that pipe, and that `plan` saves nothing
-if it failed to read a recording, or found a listener running before or after it read the night.
-Given when a pipe was last heard, whether it falls due and its days overdue are proved too. Counting
-those nights, telling whether a listener is running, and what `plan` prints and otherwise refuses
-are only tested. So is that it leaves the earlier night unchanged, and that a kill or a power cut
-leaves the whole new night or none.
+that no session number that `plan` found is used again on a pipe that carries over, and that `plan`
+saves nothing if it failed to read a recording, or found a listener running before or after it read
+the night. Given when a pipe was last heard, whether it falls due and its days overdue are proved
+too. Counting those nights, telling whether a listener is running, and what `plan` prints and
+otherwise refuses are only tested. So is that it leaves the earlier night unchanged, and that a kill
+or a power cut leaves the whole new night or none.
 
 **A session counts only in its own night.** It's proved that the function which opens a night's
 subfolders gives one out only if it then finds `plan.json` unchanged. It's only tested that nothing
 else leads to a night's files, and so is all of "If a night's files change".
 
-A few rules are checked as the program runs. Every plan that's opened or saved is checked for an
-impossible strength, or a pipe last heard before night 1. A listener panics if it's about to host a
-session at a time that's booked, cancel any booking but its latest, or act on another's pipe.
+A few rules are checked as the program runs. A plan is checked for an impossible strength, or a pipe
+last heard before night 1, and it's proved that no command opens or saves such a plan. A listener
+panics if it's about to host a session at a time that's booked, cancel any booking but its latest,
+or act on another's pipe.
 
 ## Finding your way in the code
 
